@@ -1,0 +1,1 @@
+// A book of dabke formations: who holds whose hand on each count of a piece.
