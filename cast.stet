@@ -1,0 +1,57 @@
+// The dancers in a piece, and which of them are absent.
+
+// A dancer's name, in any script. Names are compared exactly as they're spelled.
+pub type Dancer = Text
+
+// Why a name was refused.
+pub type CastError = blank_name | already_in_cast(Dancer) | not_in_cast(Dancer)
+
+pub CastError is Shown {
+  fn text(self) -> Text {
+    match self {
+      :blank_name => "a dancer needs a name"
+      :already_in_cast(dancer) => "{dancer} is already in the cast"
+      :not_in_cast(dancer) => "{dancer} isn't in the cast"
+    }
+  }
+}
+
+pub type Cast { pub readonly dancers: List<Dancer>, pub readonly absent: List<Dancer> }
+  // No two dancers share a name.
+  claim every dancer: Dancer { @dancers.count_of(dancer) <= 1 }
+
+pub fn Cast.new(dancers: [Dancer]) -> Cast fails CastError {
+  var cast = Cast { dancers: [], absent: [] }
+  for dancer in dancers { cast.add(dancer) }
+  cast
+}
+
+pub fn Cast.is_present(self, dancer: Dancer) -> Bool {
+  @dancers.has(dancer) and not @absent.has(dancer)
+}
+
+pub fn Cast.check_has(self, dancer: Dancer) fails CastError {
+  if not @dancers.has(dancer) { fail :not_in_cast(dancer) }
+}
+
+pub fn Cast.add(edit self, dancer: Dancer) fails CastError {
+  if dancer.is_blank() { fail :blank_name }
+  if @dancers.has(dancer) { fail :already_in_cast(dancer) }
+  @dancers.push(dancer)
+}
+
+pub fn Cast.remove(edit self, dancer: Dancer) fails CastError {
+  at = @dancers.find(dancer) else fail :not_in_cast(dancer)
+  @dancers.remove(at)
+  @absent.retain(other => other != dancer)
+}
+
+pub fn Cast.mark_absent(edit self, dancer: Dancer) fails CastError {
+  @check_has(dancer)
+  @absent.push_unique(dancer)
+}
+
+pub fn Cast.mark_present(edit self, dancer: Dancer) fails CastError {
+  @check_has(dancer)
+  @absent.retain(other => other != dancer)
+}
