@@ -1,0 +1,56 @@
+// One line, circle or solo, and the holds within it.
+
+import ./cast { Dancer }
+
+pub type Shape = solo | line | circle
+
+// Dancers who are linked by their hands. Each one's left hand holds the right hand of the next, and
+// in a circle the last one's left hand holds the leader's right.
+pub data Group {
+  shape: Shape,
+  // The leader comes first.
+  dancers: List<Dancer>,
+} where dancers.size >= 1 and (shape == :solo) == (dancers.size == 1)
+
+// A dancer's spot in a group. The leader is number 1.
+pub data Spot { leader: Dancer, number: Size }
+
+pub type Role = offstage | solo | in_line(Spot) | in_circle(Spot)
+
+// Where a dancer is, and who their neighbors are.
+pub data Place {
+  dancer: Dancer,
+  role: Role,
+  // Whom the right hand holds, which is the dancer ahead.
+  right: Dancer?,
+  // Whom the left hand holds, which is the dancer behind.
+  left: Dancer?,
+}
+
+// A line of these dancers, or a solo if there's just one.
+pub fn Group.open(take dancers: List<Dancer>) -> Group {
+  require dancers.size >= 1
+
+  Group { shape: if dancers.size == 1 { :solo } else { :line }, dancers }
+}
+
+pub fn Group.place(self, at: Size) -> Place {
+  require at < @dancers.size
+
+  spot = Spot { leader: @dancers[0], number: at + 1 }
+  is_circle = @shape == :circle
+  Place {
+    dancer: @dancers[at],
+    role: match @shape {
+      :solo => :solo
+      :line => :in_line(spot)
+      :circle => :in_circle(spot)
+    },
+    right: if is_circle and at == 0 { @dancers.last() } else { @dancers.get(at - 1) },
+    left: if is_circle and at == @dancers.size - 1 {
+      @dancers.first()
+    } else {
+      @dancers.get(at + 1)
+    },
+  }
+}

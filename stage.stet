@@ -1,0 +1,93 @@
+// The stage at one moment, and the moves that change it.
+
+import ./cast { Cast, Dancer }
+import ./group { Group, Place }
+
+// Why a move can't be made.
+pub type Obstacle =
+  | not_in_cast(Dancer)
+  | absent(Dancer)
+  | offstage(Dancer)
+  // The dancer is on stage before their entrance, or is named twice in it.
+  | enters_twice(Dancer)
+  // Everyone in an entrance is absent, or it names nobody.
+  | nobody_enters
+
+// Everyone in the cast, at one moment.
+pub data Formation {
+  // The order of the groups says nothing about where they stand.
+  groups: List<Group>,
+  // These are in the cast's order, and include those who are absent.
+  offstage: List<Dancer>,
+}
+
+pub type Stage { pub readonly cast: Cast, pub readonly groups: List<Group> }
+  // Nobody is on stage twice, and only the dancers who are present are there at all.
+  claim every dancer: Dancer {
+    appearances(@groups, dancer) <= Int(@cast.is_present(dancer))
+  }
+
+// How many spots in these groups the dancer fills.
+pub spec fn appearances(groups: [Group], dancer: Dancer) -> Int {
+  groups.sum(group => group.dancers.count_of(dancer))
+}
+
+// An empty stage, with the whole cast in the wings.
+pub fn Stage.new(take cast: Cast) -> Stage { Stage { cast, groups: [] } }
+
+pub fn Stage.formation(self) -> Formation {
+  claim result.groups == @groups
+  claim every dancer: Dancer {
+    appearances(result.groups, dancer) + result.offstage.count_of(dancer)
+      == Int(@cast.dancers.has(dancer))
+  }
+
+  Formation { groups: @groups, offstage: @cast.dancers.filter(dancer => @find(dancer) is none) }
+}
+
+pub fn Stage.place(self, dancer: Dancer) -> Place {
+  (index, at) = @find(dancer) else return Place { dancer, role: :offstage, right: none, left: none }
+  @groups[index].place(at)
+}
+
+// Returns the index of the dancer's group, and the dancer's index within it.
+fn Stage.find(self, dancer: Dancer) -> (Size, Size)? {
+  claim (result is none) == (appearances(@groups, dancer) == 0)
+  claim if result is some((index, at)) {
+    index < @groups.size
+      and at < @groups[index].dancers.size
+      and @groups[index].dancers[at] == dancer
+  }
+
+  for index, group in @groups {
+    if group.dancers.find(dancer) is some(at) { return (index, at) }
+  }
+
+  none
+}
+
+// Finds a dancer whom a move needs on stage.
+fn Stage.locate(self, dancer: Dancer) -> (Size, Size) fails Obstacle {
+  if @find(dancer) is some(found) { return found }
+  if not @cast.dancers.has(dancer) { fail :not_in_cast(dancer) }
+  if @cast.absent.has(dancer) { fail :absent(dancer) }
+  fail :offstage(dancer)
+}
+
+fn Stage.enter(edit self, dancers: [Dancer]) fails Obstacle {
+  var present = List<Dancer>()
+  for dancer in dancers {
+    if not @cast.dancers.has(dancer) { fail :not_in_cast(dancer) }
+    if @cast.absent.has(dancer) { continue }
+    if present.has(dancer) or @find(dancer) is not none { fail :enters_twice(dancer) }
+    present.push(dancer)
+  }
+
+  if present.is_empty() { fail :nobody_enters }
+  @groups.push(Group.open(present))
+}
+
+fn Stage.exit(edit self, dancer: Dancer) fails Obstacle {
+  (index, _) = @locate(dancer)
+  @groups.remove(index)
+}
