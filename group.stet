@@ -34,6 +34,16 @@ pub fn Group.open(take dancers: List<Dancer>) -> Group {
   Group { shape: if dancers.size == 1 { :solo } else { :line }, dancers }
 }
 
+// The group that's left when one dancer steps out and the others close the gap.
+pub fn Group.without(self, at: Size) -> Group {
+  require @dancers.size >= 2, at < @dancers.size
+
+  claim result.dancers == @dancers.without(at)
+
+  dancers = @dancers[..at] + @dancers[at + 1..]
+  Group { shape: if dancers.size == 1 { :solo } else { @shape }, dancers }
+}
+
 pub fn Group.place(self, at: Size) -> Place {
   require at < @dancers.size
 

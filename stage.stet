@@ -3,6 +3,22 @@
 import ./cast { Cast, Dancer }
 import ./group { Group, Place }
 
+pub type Move =
+  // These dancers come on as a line, leader first, or one comes on as a solo. The line closes up
+  // around any who are absent.
+  | enter(List<Dancer>)
+  // This dancer's whole line, circle or solo goes offstage.
+  | exit(Dancer)
+  // This dancer lets go of the one ahead, and leads those behind. A circle opens into a line.
+  | split(Dancer)
+  // The left hand of one line's tail takes the right hand of another line's leader. A soloist can
+  // be either.
+  | join(tail: Dancer, leader: Dancer)
+  // This leader takes the hand of their own line's tail.
+  | circle(Dancer)
+  // This dancer steps out alone, and the others close the gap.
+  | solo(Dancer)
+
 // Why a move can't be made.
 pub type Obstacle =
   | not_in_cast(Dancer)
@@ -12,6 +28,14 @@ pub type Obstacle =
   | enters_twice(Dancer)
   // Everyone in an entrance is absent, or it names nobody.
   | nobody_enters
+  | left_hand_taken(dancer: Dancer, holding: Dancer)
+  | right_hand_taken(dancer: Dancer, holding: Dancer)
+  // A join names the two ends of one line.
+  | same_line(tail: Dancer, leader: Dancer)
+  // A split names a dancer whose right hand is already free.
+  | nobody_ahead(Dancer)
+  // A circle or a solo names a dancer who is already dancing alone.
+  | alone(Dancer)
 
 // Everyone in the cast, at one moment.
 pub data Formation {
@@ -48,6 +72,20 @@ pub fn Stage.formation(self) -> Formation {
 pub fn Stage.place(self, dancer: Dancer) -> Place {
   (index, at) = @find(dancer) else return Place { dancer, role: :offstage, right: none, left: none }
   @groups[index].place(at)
+}
+
+pub fn Stage.perform(edit self, move: Move) fails Obstacle {
+  claim @cast == old @cast
+  claim if fails { identical(self, old self) }
+
+  match move {
+    :enter(dancers) => @enter(dancers)
+    :exit(dancer) => @exit(dancer)
+    :split(dancer) => @split(dancer)
+    :join(tail, leader) => @join(tail, leader)
+    :circle(leader) => @circle(leader)
+    :solo(dancer) => @solo(dancer)
+  }
 }
 
 // Returns the index of the dancer's group, and the dancer's index within it.
@@ -90,4 +128,43 @@ fn Stage.enter(edit self, dancers: [Dancer]) fails Obstacle {
 fn Stage.exit(edit self, dancer: Dancer) fails Obstacle {
   (index, _) = @locate(dancer)
   @groups.remove(index)
+}
+
+fn Stage.split(edit self, dancer: Dancer) fails Obstacle {
+  (index, at) = @locate(dancer)
+  dancers = @groups[index].dancers
+  if @groups[index].shape == :circle {
+    @groups[index] = Group.open(dancers[at..] + dancers[..at])
+    return
+  }
+
+  if at == 0 { fail :nobody_ahead(dancer) }
+  @groups[index] = Group.open(dancers[..at])
+  @groups.push(Group.open(dancers[at..]))
+}
+
+fn Stage.join(edit self, tail: Dancer, leader: Dancer) fails Obstacle {
+  (front, _) = @locate(tail)
+  (back, _) = @locate(leader)
+  if @place(tail).left is some(holding) { fail :left_hand_taken(tail, holding) }
+  if @place(leader).right is some(holding) { fail :right_hand_taken(leader, holding) }
+  if front == back { fail :same_line(tail, leader) }
+
+  joined = @groups[front].dancers + @groups[back].dancers
+  @groups[front] = Group.open(joined)
+  @groups.remove(back)
+}
+
+fn Stage.circle(edit self, leader: Dancer) fails Obstacle {
+  (index, _) = @locate(leader)
+  if @place(leader).right is some(holding) { fail :right_hand_taken(leader, holding) }
+  if @groups[index].shape == :solo { fail :alone(leader) }
+  @groups[index].shape = :circle
+}
+
+fn Stage.solo(edit self, dancer: Dancer) fails Obstacle {
+  (index, at) = @locate(dancer)
+  if @groups[index].shape == :solo { fail :alone(dancer) }
+  @groups[index] = @groups[index].without(at)
+  @groups.push(Group.open([dancer]))
 }
