@@ -34,6 +34,21 @@ pub fn Group.open(take dancers: List<Dancer>) -> Group {
   Group { shape: if dancers.size == 1 { :solo } else { :line }, dancers }
 }
 
+// The line that's made when this group's tail takes the hand of the other's leader.
+pub fn Group.followed_by(self, back: Group) -> Group {
+  require @shape != :circle, back.shape != :circle
+
+  claim result.dancers == @dancers + back.dancers
+  claim every ahead: Dancer, behind: Dancer {
+    result.holds(ahead, behind)
+      == (@holds(ahead, behind)
+        or back.holds(ahead, behind)
+        or (@dancers.last() == ahead and back.dancers.first() == behind))
+  }
+
+  Group { shape: :line, dancers: @dancers + back.dancers }
+}
+
 // The group that's left when one dancer steps out and the others close the gap.
 pub fn Group.without(self, at: Size) -> Group {
   require @dancers.size >= 2, at < @dancers.size
@@ -42,6 +57,12 @@ pub fn Group.without(self, at: Size) -> Group {
 
   dancers = @dancers[..at] + @dancers[at + 1..]
   Group { shape: if dancers.size == 1 { :solo } else { @shape }, dancers }
+}
+
+// Whether one dancer's left hand holds the other's right.
+pub spec fn Group.holds(self, ahead: Dancer, behind: Dancer) -> Bool {
+  (any at in 1..@dancers.size { @dancers[at - 1] == ahead and @dancers[at] == behind })
+    or (@shape == :circle and @dancers.last() == ahead and @dancers.first() == behind)
 }
 
 pub fn Group.place(self, at: Size) -> Place {

@@ -69,7 +69,53 @@ pub fn Stage.formation(self) -> Formation {
   Formation { groups: @groups, offstage: @cast.dancers.filter(dancer => @find(dancer) is none) }
 }
 
+// Everyone's place, in the cast's order.
+pub fn Stage.places(self) -> List<Place> {
+  claim result.map(place => place.dancer) == @cast.dancers
+  claim holds_are_mutual(result)
+
+  places = @cast.dancers.map(dancer => @place(dancer))
+  prove every ahead: Dancer, behind: Dancer {
+    if holds(@groups, ahead, behind) { @cast.dancers.has(ahead) and @cast.dancers.has(behind) }
+  }
+
+  prove every at, dancer in @cast.dancers { places[at].dancer == dancer }
+  prove every place in places {
+    if place.left is some(other) {
+      holds(@groups, place.dancer, other) and @cast.dancers.has(other)
+    }
+  }
+
+  prove every place in places {
+    if place.right is some(other) {
+      holds(@groups, other, place.dancer) and @cast.dancers.has(other)
+    }
+  }
+
+  places
+}
+
+// Whoever a dancer holds is in the list too, and holds that dancer with the opposite hand.
+pub spec fn holds_are_mutual(places: [Place]) -> Bool {
+  every place in places {
+    (place.left is none
+        or any other in places { place.left == other.dancer and other.right == place.dancer })
+      and (place.right is none
+        or any other in places { place.right == other.dancer and other.left == place.dancer })
+  }
+}
+
+// Whether one dancer's left hand holds the other's right.
+spec fn holds(groups: [Group], ahead: Dancer, behind: Dancer) -> Bool {
+  any group in groups { group.holds(ahead, behind) }
+}
+
 pub fn Stage.place(self, dancer: Dancer) -> Place {
+  claim result.dancer == dancer
+  claim (result.role == :offstage) == (appearances(@groups, dancer) == 0)
+  claim every other: Dancer { (result.left == other) == holds(@groups, dancer, other) }
+  claim every other: Dancer { (result.right == other) == holds(@groups, other, dancer) }
+
   (index, at) = @find(dancer) else return Place { dancer, role: :offstage, right: none, left: none }
   @groups[index].place(at)
 }
@@ -91,6 +137,12 @@ pub fn Stage.perform(edit self, move: Move) fails Obstacle {
 // Returns the index of the dancer's group, and the dancer's index within it.
 fn Stage.find(self, dancer: Dancer) -> (Size, Size)? {
   claim (result is none) == (appearances(@groups, dancer) == 0)
+  claim every index, group in @groups {
+    every at, other in group.dancers {
+      if other == dancer { result is some(found) and found.0 == index and found.1 == at }
+    }
+  }
+
   claim if result is some((index, at)) {
     index < @groups.size
       and at < @groups[index].dancers.size
@@ -113,6 +165,14 @@ fn Stage.locate(self, dancer: Dancer) -> (Size, Size) fails Obstacle {
 }
 
 fn Stage.enter(edit self, dancers: [Dancer]) fails Obstacle {
+  // Those who are present come on in the order that was written.
+  claim if succeeds {
+    @groups.size == old @groups.size + 1
+      and @groups[..@groups.size - 1] == old @groups
+      and @groups[@groups.size - 1].dancers
+        == dancers.filter(dancer => not @cast.absent.has(dancer))
+  }
+
   var present = List<Dancer>()
   for dancer in dancers {
     if not @cast.dancers.has(dancer) { fail :not_in_cast(dancer) }
@@ -144,15 +204,51 @@ fn Stage.split(edit self, dancer: Dancer) fails Obstacle {
 }
 
 fn Stage.join(edit self, tail: Dancer, leader: Dancer) fails Obstacle {
+  // It's made exactly when these are free ends of two different groups.
+  claim succeeds
+    == (appearances(old @groups, tail) > 0
+      and (old self).place(tail).left is none
+      and appearances(old @groups, leader) > 0
+      and (old self).place(leader).right is none
+      and not (old @groups).any(group => group.dancers.has(tail) and group.dancers.has(leader)))
+
+  // It adds that one hold, and nobody lets go.
+  claim if succeeds {
+    every ahead: Dancer, behind: Dancer {
+      holds(@groups, ahead, behind)
+        == (holds(old @groups, ahead, behind) or (ahead == tail and behind == leader))
+    }
+  }
+
   (front, _) = @locate(tail)
   (back, _) = @locate(leader)
   if @place(tail).left is some(holding) { fail :left_hand_taken(tail, holding) }
   if @place(leader).right is some(holding) { fail :right_hand_taken(leader, holding) }
   if front == back { fail :same_line(tail, leader) }
 
-  joined = @groups[front].dancers + @groups[back].dancers
-  @groups[front] = Group.open(joined)
+  prove @groups[front].dancers.last() == tail and @groups[back].dancers.first() == leader
+  joined = @groups[front].followed_by(@groups[back])
+  @groups[front] = joined
+  prove every ahead: Dancer, behind: Dancer {
+    holds(@groups, ahead, behind)
+      == (holds(old @groups, ahead, behind) or (ahead == tail and behind == leader))
+  }
+
+  spec before = @groups
   @groups.remove(back)
+  prove every ahead: Dancer, behind: Dancer {
+    holds(@groups, ahead, behind) == holds(before, ahead, behind)
+  } by {
+    holds_without(before, front, back, ahead, behind)
+  }
+}
+
+// Dropping a group loses no hold that another group has too.
+proof fn holds_without(groups: [Group], kept: Int, dropped: Int, ahead: Dancer, behind: Dancer) {
+  require 0 <= kept < groups.size, 0 <= dropped < groups.size, kept != dropped
+  require if groups[dropped].holds(ahead, behind) { groups[kept].holds(ahead, behind) }
+
+  claim holds(groups.without(dropped), ahead, behind) == holds(groups, ahead, behind)
 }
 
 fn Stage.circle(edit self, leader: Dancer) fails Obstacle {
