@@ -1,0 +1,121 @@
+// A piece as it's written: phrases of steps on numbered counts. The steps needn't work yet.
+
+import ./stage { Move }
+
+pub data Step {
+  // The count within its phrase, from 1.
+  count: Int,
+  action: Move,
+}
+
+pub data Phrase {
+  name: Text,
+  // How many counts it lasts.
+  length: Int,
+  // These may be in any order. Steps on the same count are made in the order that they're listed.
+  steps: List<Step>,
+}
+
+// One count, as the music numbers it and as the dancers do.
+pub data Timing {
+  // The count within the whole piece, from 1.
+  count: Int,
+  // The index of its phrase, from 0.
+  phrase: Size,
+  phrase_name: Text,
+  // The count within that phrase, from 1.
+  phrase_count: Int,
+}
+
+pub Timing is Shown {
+  fn text(self) -> Text { "count {@count} ({@phrase_name}, {@phrase_count})" }
+}
+
+// A step, with its index in its phrase's list.
+pub data TimedStep { timing: Timing, index: Size, action: Move }
+
+// Why an edit to the phrases was refused.
+pub type PieceError =
+  | no_such_phrase(Size)
+  | no_counts
+  | step_outside_phrase(count: Int, length: Int)
+  // The piece's last count wouldn't fit in 64 bits.
+  | too_long
+
+pub PieceError is Shown {
+  fn text(self) -> Text {
+    match self {
+      :no_such_phrase(at) => "there's no phrase at index {at}"
+      :no_counts => "a phrase needs at least one count"
+      :step_outside_phrase(count, length) => "count {count} isn't in a phrase of {length}"
+      :too_long => "the piece has too many counts to number"
+    }
+  }
+}
+
+pub type Piece { pub readonly phrases: List<Phrase> }
+  claim every phrase in @phrases { phrase.is_well_formed() }
+  claim @phrases.sum(phrase => phrase.length) <= Int.max_value()
+
+spec fn Phrase.is_well_formed(self) -> Bool {
+  @length >= 1 and every step in @steps { 1 <= step.count <= @length }
+}
+
+pub fn Piece.new() -> Piece { Piece { phrases: [] } }
+
+pub fn Piece.length(self) -> Int { @phrases.sum(phrase => phrase.length) }
+
+// Checks that a phrase can go in a piece whose other phrases last this long.
+fn Phrase.check(self, other_counts: Int) fails PieceError {
+  if @length < 1 { fail :no_counts }
+  if other_counts > Int.max_value() - @length { fail :too_long }
+  for step in @steps {
+    if not (1 <= step.count <= @length) { fail :step_outside_phrase(step.count, @length) }
+  }
+}
+
+pub fn Piece.insert(edit self, at: Size, take phrase: Phrase) fails PieceError {
+  if at > @phrases.size { fail :no_such_phrase(at) }
+  phrase.check(@length())
+  @phrases.insert(at, phrase)
+}
+
+pub fn Piece.replace(edit self, at: Size, take phrase: Phrase) fails PieceError {
+  if at >= @phrases.size { fail :no_such_phrase(at) }
+  phrase.check(@length() - @phrases[at].length)
+  @phrases[at] = phrase
+}
+
+pub fn Piece.remove(edit self, at: Size) fails PieceError {
+  if at >= @phrases.size { fail :no_such_phrase(at) }
+  @phrases.remove(at)
+}
+
+pub fn Piece.move(edit self, from: Size, to: Size) fails PieceError {
+  if from >= @phrases.size { fail :no_such_phrase(from) }
+  if to >= @phrases.size { fail :no_such_phrase(to) }
+  phrase = @phrases.remove(from)
+  @phrases.insert(to, phrase)
+}
+
+// Every step of the piece, in the order that they're danced.
+pub fn Piece.schedule(self) -> List<TimedStep> {
+  var steps = List<TimedStep>(), start = 0
+  for at, phrase in @phrases {
+    for index, step in phrase.steps {
+      timing = Timing {
+        count: start + step.count,
+        phrase: at,
+        phrase_name: phrase.name,
+        phrase_count: step.count,
+      }
+
+      steps.push(TimedStep { timing, index, action: step.action })
+    }
+
+    start += phrase.length
+  }
+
+  steps.sort_by_int(step => step.timing.count)
+  steps
+}
