@@ -53,17 +53,15 @@ pub PieceError is Shown {
   }
 }
 
-pub type Piece { pub readonly phrases: List<Phrase> }
+pub type Piece { pub readonly phrases: List<Phrase>, pub readonly length: Int }
   claim every phrase in @phrases { phrase.is_well_formed() }
-  claim @phrases.sum(phrase => phrase.length) <= Int.max_value()
+  claim @length == @phrases.sum(phrase => phrase.length)
 
 spec fn Phrase.is_well_formed(self) -> Bool {
   @length >= 1 and every step in @steps { 1 <= step.count <= @length }
 }
 
-pub fn Piece.new() -> Piece { Piece { phrases: [] } }
-
-pub fn Piece.length(self) -> Int { @phrases.sum(phrase => phrase.length) }
+pub fn Piece.new() -> Piece { Piece { phrases: [], length: 0 } }
 
 // Checks that a phrase can go in a piece whose other phrases last this long.
 fn Phrase.check(self, other_counts: Int) fails PieceError {
@@ -76,18 +74,22 @@ fn Phrase.check(self, other_counts: Int) fails PieceError {
 
 pub fn Piece.insert(edit self, at: Size, take phrase: Phrase) fails PieceError {
   if at > @phrases.size { fail :no_such_phrase(at) }
-  phrase.check(@length())
+  phrase.check(@length)
+  @length += phrase.length
   @phrases.insert(at, phrase)
 }
 
 pub fn Piece.replace(edit self, at: Size, take phrase: Phrase) fails PieceError {
   if at >= @phrases.size { fail :no_such_phrase(at) }
-  phrase.check(@length() - @phrases[at].length)
+  other_counts = @length - @phrases[at].length
+  phrase.check(other_counts)
+  @length = other_counts + phrase.length
   @phrases[at] = phrase
 }
 
 pub fn Piece.remove(edit self, at: Size) fails PieceError {
   if at >= @phrases.size { fail :no_such_phrase(at) }
+  @length -= @phrases[at].length
   @phrases.remove(at)
 }
 
@@ -102,6 +104,10 @@ pub fn Piece.move(edit self, from: Size, to: Size) fails PieceError {
 pub fn Piece.schedule(self) -> List<TimedStep> {
   var steps = List<TimedStep>(), start = 0
   for at, phrase in @phrases {
+    invariant start == @phrases[..at].sum(earlier => earlier.length)
+
+    prove start + phrase.length == @phrases[..at + 1].sum(earlier => earlier.length)
+    prove 0 <= start and start + phrase.length <= Int.max_value()
     for index, step in phrase.steps {
       timing = Timing {
         count: start + step.count,

@@ -31,7 +31,7 @@ test "an edit renumbers the later counts" {
 
   piece.remove(0)
   expect piece.counts() == [1, 14]
-  expect piece.length() == 14
+  expect piece.length == 14
 }
 
 expect piece_of([phrase("a", 0)]) fails PieceError.no_counts

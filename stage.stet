@@ -19,6 +19,21 @@ pub type Move =
   // This dancer steps out alone, and the others close the gap.
   | solo(Dancer)
 
+pub Move is Shown {
+  fn text(self) -> Text {
+    match self {
+      :enter([]) => "an empty entrance"
+      :enter([dancer]) => "{dancer} enters"
+      :enter(dancers) => "{dancers.join(", ")} enter"
+      :exit(dancer) => "{dancer}'s group exits"
+      :split(dancer) => "{dancer} splits off and leads"
+      :join(tail, leader) => "{leader} joins behind {tail}"
+      :circle(leader) => "{leader} closes the circle"
+      :solo(dancer) => "{dancer} steps out for a solo"
+    }
+  }
+}
+
 // Why a move can't be made.
 pub type Obstacle =
   | not_in_cast(Dancer)
@@ -36,6 +51,23 @@ pub type Obstacle =
   | nobody_ahead(Dancer)
   // A circle or a solo names a dancer who is already dancing alone.
   | alone(Dancer)
+
+pub Obstacle is Shown {
+  fn text(self) -> Text {
+    match self {
+      :not_in_cast(dancer) => "{dancer} isn't in the cast"
+      :absent(dancer) => "{dancer} is absent"
+      :offstage(dancer) => "{dancer} is offstage"
+      :enters_twice(dancer) => "{dancer} would be on stage twice"
+      :nobody_enters => "nobody is there to enter"
+      :left_hand_taken(dancer, holding) => "{dancer}'s left hand is holding {holding}"
+      :right_hand_taken(dancer, holding) => "{dancer}'s right hand is holding {holding}"
+      :same_line(tail, leader) => "{tail} and {leader} are the ends of the same line"
+      :nobody_ahead(dancer) => "{dancer} has nobody ahead to let go of"
+      :alone(dancer) => "{dancer} is dancing alone"
+    }
+  }
+}
 
 // Everyone in the cast, at one moment.
 pub data Formation {

@@ -1,0 +1,49 @@
+import ./piece { Step }
+import ./stage { Move }
+
+fn eight_counts(name: Str, steps: [(Int, Move)]) -> Phrase {
+  Phrase { name, length: 8, steps: steps.map(((count, action)) => Step { count, action }) }
+}
+
+// Four dancers enter, split in two, rejoin the other way around and make a circle. Nour has no
+// part.
+fn sample() -> Book {
+  var book = Book.new(["Layla", "Omar", "Rami", "Salma", "Nour"])
+  _ = book.add_phrase(eight_counts("Entrance", [(2, :enter(["Layla", "Omar", "Rami", "Salma"]))]))
+  _ = book.add_phrase(eight_counts("Parting", [(1, :split("Rami"))]))
+  _ = book.add_phrase(eight_counts("Return", [(1, :join("Salma", "Layla")), (5, :circle("Rami"))]))
+  book
+}
+
+fn Book.lines_at(self, count: Int) -> List<Text> {
+  @formation_at(count).groups.map(group => group.dancers.join(" "))
+}
+
+test "a formation lasts from its step until the next" {
+  book = sample()
+  expect book.first_break() is none and book.breaks().is_empty()
+  expect book.formation_at(1).offstage == book.dancers()
+  expect book.lines_at(each(2, 8)) == ["Layla Omar Rami Salma"]
+  expect book.lines_at(each(9, 16)) == ["Layla Omar", "Rami Salma"]
+  expect book.lines_at(17) == ["Rami Salma Layla Omar"]
+  expect book.places_at(24).map(place => place.left else "-")
+    == ["Omar", "Rami", "Salma", "Layla", "-"]
+}
+
+expect sample().formation_at(0) fails CountError.outside_piece(0, 24)
+expect sample().places_at(25) fails CountError.outside_piece(25, 24)
+expect Book.new([]).formation_at(1) fails CountError.outside_piece(1, 0)
+expect Book.new([]).first_break() is none
+
+test "there's no formation from a broken step on" {
+  var book = sample()
+  finale =
+    eight_counts("Finale", [(7, :exit("Nour")), (5, :solo("Omar")), (3, :join("Omar", "Rami"))])
+  first = book.add_phrase(finale) else panic("a circle has no free ends")
+  expect "{first}"
+    == "count 27 (Finale, 3): Rami joins behind Omar, but Omar's left hand is holding Rami"
+  expect first.step.timing.phrase == 3 and first.step.index == 2
+  expect book.breaks().map(broken => broken.step.timing.count) == [27, 31]
+  expect book.lines_at(26) == ["Rami Salma Layla Omar"]
+  expect book.formation_at(each(27, 32)) fails :broken(_)
+}
