@@ -12,6 +12,10 @@ import ./stage { Formation, Stage, appearances, holds_are_mutual }
 // A piece and its cast. Formations are worked out whenever they're asked for, so none goes stale.
 // An edit is kept even if it breaks a step, and returns the first step that then doesn't work.
 pub type Book { cast: Cast, piece: Piece }
+  // An edit that's refused changes nothing.
+  claim every method {
+    if fails { identical(self, old self) }
+  }
 
 // Why a count has no formation.
 pub type CountError =
@@ -36,6 +40,8 @@ export fn Book.new(dancers: [Dancer]) -> Book fails CastError {
 // The whole cast, in the order that they were added.
 export fn Book.dancers(self) -> List<Dancer> { @cast.dancers }
 
+export fn Book.absent(self) -> List<Dancer> { @cast.absent }
+
 export fn Book.phrases(self) -> List<Phrase> { @piece.phrases }
 
 // How many counts the piece lasts. They're numbered from 1.
@@ -43,7 +49,64 @@ export fn Book.length(self) -> Int { @piece.length }
 
 // Adds a phrase at the end.
 export fn Book.add_phrase(edit self, phrase: Phrase) -> Break? fails PieceError {
-  @piece.insert(@piece.phrases.size, phrase)
+  @insert_phrase(@piece.phrases.size, phrase)
+}
+
+// Adds a phrase so that it has this index, from 0.
+export fn Book.insert_phrase(edit self, at: Size, phrase: Phrase) -> Break? fails PieceError {
+  @piece.insert(at, phrase)
+  @first_break()
+}
+
+// Changes a phrase's name, length or steps.
+export fn Book.replace_phrase(edit self, at: Size, phrase: Phrase) -> Break? fails PieceError {
+  @piece.replace(at, phrase)
+  @first_break()
+}
+
+export fn Book.remove_phrase(edit self, at: Size) -> Break? fails PieceError {
+  @piece.remove(at)
+  @first_break()
+}
+
+// Moves a phrase so that its index becomes `to`.
+export fn Book.move_phrase(edit self, from: Size, to: Size) -> Break? fails PieceError {
+  @piece.move(from, to)
+  @first_break()
+}
+
+export fn Book.add_dancer(edit self, dancer: Dancer) -> Break? fails CastError {
+  @cast.add(dancer)
+  @first_break()
+}
+
+// Takes a dancer out of the cast for good. Every step that still names them breaks, even an
+// entrance.
+export fn Book.remove_dancer(edit self, dancer: Dancer) -> Break? fails CastError {
+  @cast.remove(dancer)
+  @first_break()
+}
+
+// Keeps a dancer offstage for the whole piece. Entrances close up around them, and any other step
+// that names them breaks. The phrases stay as they were written.
+export fn Book.mark_absent(edit self, dancer: Dancer) -> Break? fails CastError {
+  claim if succeeds { @absent().has(dancer) }
+
+  @cast.mark_absent(dancer)
+  @first_break()
+}
+
+export fn Book.mark_present(edit self, dancer: Dancer) -> Break? fails CastError {
+  @cast.mark_present(dancer)
+  @first_break()
+}
+
+// Exchanges two dancers' names in every step, as when an understudy takes over a part. Doing it
+// again gives the parts back.
+export fn Book.swap_parts(edit self, one: Dancer, other: Dancer) -> Break? fails CastError {
+  @cast.check_has(one)
+  @cast.check_has(other)
+  @piece.swap_parts(one, other)
   @first_break()
 }
 

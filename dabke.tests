@@ -47,3 +47,49 @@ test "there's no formation from a broken step on" {
   expect book.lines_at(26) == ["Rami Salma Layla Omar"]
   expect book.formation_at(each(27, 32)) fails :broken(_)
 }
+
+// The count on which a step breaks, and why.
+fn verdict(first: Break?) -> Text {
+  broken = first else return "works"
+  "{broken.step.timing.count}: {broken.obstacle}"
+}
+
+test "an edit to one phrase rechecks the later ones" {
+  var book = sample()
+  parting = book.phrases()[1]
+  expect verdict(book.remove_phrase(1)) == "9: Salma and Layla are the ends of the same line"
+  expect verdict(book.insert_phrase(1, parting)) == "works"
+  expect verdict(book.move_phrase(0, 2)) == "1: Rami is offstage"
+  expect verdict(book.move_phrase(2, 0)) == "works"
+
+  // The join still works after a different split, but Rami no longer leads the line.
+  uneven = eight_counts("Parting", [(1, :split("Omar"))])
+  expect verdict(book.replace_phrase(1, uneven)) == "21: Rami's right hand is holding Omar"
+}
+
+test "an absence breaks only the steps that need that dancer" {
+  var book = sample()
+  expect verdict(book.mark_absent("Omar")) == "works"
+  expect book.lines_at(2) == ["Layla Rami Salma"]
+  expect verdict(book.mark_absent("Salma")) == "17: Salma is absent"
+  expect verdict(book.mark_absent("Layla")) == "9: Rami has nobody ahead to let go of"
+
+  for dancer in book.absent() { _ = book.mark_present(dancer) }
+  expect book == sample()
+}
+
+test "an understudy can take over an absent dancer's part" {
+  var book = sample()
+  expect verdict(book.mark_absent("Rami")) == "9: Rami is absent"
+  expect verdict(book.swap_parts("Rami", "Nour")) == "works"
+  expect book.lines_at(24) == ["Nour Salma Layla Omar"]
+  expect verdict(book.swap_parts("Rami", "Nour")) == "9: Rami is absent"
+  expect book.swap_parts("Rami", "Noor") fails :not_in_cast("Noor")
+  expect book.swap_parts("Ramy", "Nour") fails :not_in_cast("Ramy")
+}
+
+test "a step that names someone outside the cast breaks until they join it" {
+  var book = sample()
+  expect verdict(book.remove_dancer("Omar")) == "2: Omar isn't in the cast"
+  expect verdict(book.add_dancer("Omar")) == "works"
+}

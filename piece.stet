@@ -1,5 +1,6 @@
 // A piece as it's written: phrases of steps on numbered counts. The steps needn't work yet.
 
+import ./cast { Dancer }
 import ./stage { Move }
 
 pub data Step {
@@ -98,6 +99,16 @@ pub fn Piece.move(edit self, from: Size, to: Size) fails PieceError {
   if to >= @phrases.size { fail :no_such_phrase(to) }
   phrase = @phrases.remove(from)
   @phrases.insert(to, phrase)
+}
+
+pub fn Piece.swap_parts(edit self, one: Dancer, other: Dancer) {
+  for edit phrase in @phrases {
+    for edit step in phrase.steps {
+      step.action = step.action.recast(dancer => {
+        if dancer == one { other } else if dancer == other { one } else { dancer }
+      })
+    }
+  }
 }
 
 // Every step of the piece, in the order that they're danced.

@@ -34,6 +34,18 @@ pub Move is Shown {
   }
 }
 
+// The same move, with a stand-in for each dancer that it names.
+pub fn Move.recast(self, stand_in: fn(Dancer) -> Dancer) -> Move {
+  match self {
+    :enter(dancers) => :enter(dancers.map(stand_in))
+    :exit(dancer) => :exit(stand_in(dancer))
+    :split(dancer) => :split(stand_in(dancer))
+    :join(tail, leader) => :join(stand_in(tail), stand_in(leader))
+    :circle(leader) => :circle(stand_in(leader))
+    :solo(dancer) => :solo(stand_in(dancer))
+  }
+}
+
 // Why a move can't be made.
 pub type Obstacle =
   | not_in_cast(Dancer)
