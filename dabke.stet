@@ -4,6 +4,7 @@
 must only panic explicitly
 
 import ./cast { Cast, CastError, Dancer }
+import ./cues { CueSheet }
 import ./group { Place }
 import ./piece { Phrase, Piece, PieceError }
 import ./rehearsal { Break }
@@ -80,8 +81,7 @@ export fn Book.add_dancer(edit self, dancer: Dancer) -> Break? fails CastError {
   @first_break()
 }
 
-// Takes a dancer out of the cast for good. Every step that still names them breaks, even an
-// entrance.
+// Takes a dancer out of the cast. Every step that still names them breaks, even an entrance.
 export fn Book.remove_dancer(edit self, dancer: Dancer) -> Break? fails CastError {
   @cast.remove(dancer)
   @first_break()
@@ -148,6 +148,18 @@ export fn Book.places_at(self, count: Int) -> List<Place> fails CountError {
   }
 
   @stage_at(count).places()
+}
+
+// One dancer's cues, as far as the piece works.
+export fn Book.cue_sheet(self, dancer: Dancer) -> CueSheet fails CastError {
+  @cast.check_has(dancer)
+  cues.sheet(@cast, @piece.schedule(), dancer)
+}
+
+// Everyone's cues, in the cast's order.
+export fn Book.cue_sheets(self) -> List<CueSheet> {
+  steps = @piece.schedule()
+  @cast.dancers.map(dancer => cues.sheet(@cast, steps, dancer))
 }
 
 fn Book.stage_at(self, count: Int) -> Stage fails CountError {

@@ -93,3 +93,38 @@ test "a step that names someone outside the cast breaks until they join it" {
   expect verdict(book.remove_dancer("Omar")) == "2: Omar isn't in the cast"
   expect verdict(book.add_dancer("Omar")) == "works"
 }
+
+test "a cue sheet says when a dancer's place changes, and whom they then hold" {
+  expect "{sample().cue_sheet("Layla")}".lines() == [
+    "Cues for Layla",
+    "  count 2 (Entrance, 2): Layla, Omar, Rami, Salma enter",
+    "    leading the line, left hand to Omar",
+    "  count 17 (Return, 1): Layla joins behind Salma",
+    "    number 3 in Rami's line, right hand to Salma, left hand to Omar",
+    "  count 21 (Return, 5): Rami closes the circle",
+    "    number 3 in Rami's circle, right hand to Salma, left hand to Omar",
+  ]
+  expect "{sample().cue_sheet("Nour")}" == "Cues for Nour\n  offstage throughout"
+  expect sample().cue_sheet("Noor") fails CastError.not_in_cast("Noor")
+}
+
+test "steps on the same count make one cue" {
+  var book = sample()
+  _ = book.add_phrase(eight_counts("Guest", [
+    (1, :enter(["Nour"])),
+    (1, :split("Rami")),
+    (1, :join("Omar", "Nour")),
+  ]))
+  cues = book.cue_sheet("Nour").cues
+  expect cues.size == 1 and cues[0].place.right == "Omar"
+  expect cues[0].actions == [:enter(["Nour"]), :join("Omar", "Nour")]
+}
+
+test "a sheet gives no cue for a count that only half works" {
+  var book = sample()
+  _ = book.add_phrase(eight_counts("Guest", [(1, :enter(["Nour"])), (1, :circle("Nour"))]))
+  expect "{book.cue_sheet("Nour")}".lines() == [
+    "Cues for Nour",
+    "  STOP at count 25 (Guest, 1): Nour closes the circle, but Nour is dancing alone",
+  ]
+}

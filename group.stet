@@ -27,6 +27,25 @@ pub data Place {
   left: Dancer?,
 }
 
+pub Place is Shown {
+  fn text(self) -> Text {
+    var text: Text = match @role {
+      :offstage => "offstage"
+      :solo => "solo"
+      :in_line(spot) => spot.describe("line")
+      :in_circle(spot) => spot.describe("circle")
+    }
+
+    if @right is some(ahead) { text.add(", right hand to {ahead}") }
+    if @left is some(behind) { text.add(", left hand to {behind}") }
+    text
+  }
+}
+
+fn Spot.describe(self, shape: Str) -> Text {
+  if @number == 1 { "leading the {shape}" } else { "number {@number} in {@leader}'s {shape}" }
+}
+
 // A line of these dancers, or a solo if there's just one.
 pub fn Group.open(take dancers: List<Dancer>) -> Group {
   require dancers.size >= 1
