@@ -1,0 +1,47 @@
+//! Rehearses the sample piece. Each argument names a dancer who is absent.
+
+use rehearsal::{draw, sample_piece, Outcome};
+use std::io::{stdout, Write};
+use std::process::ExitCode;
+
+/// Prints the formations, and then the cue sheets or else the steps that break.
+fn rehearse(absent: impl Iterator<Item = String>) -> Outcome<ExitCode> {
+    let mut book = sample_piece()?;
+    for dancer in absent {
+        book.mark_absent(&dancer)?;
+    }
+
+    let breaks = book.breaks()?;
+    let last_count = match breaks.first() {
+        Some(first) => first.step.timing.count - 1,
+        None => book.length()?,
+    };
+    let mut out = stdout().lock();
+    let mut shown = String::new();
+    for count in 1..=last_count {
+        let picture = draw(&book.formation_at(count)?);
+        if picture != shown {
+            writeln!(out, "{count:>3}  {picture}")?;
+            shown = picture;
+        }
+    }
+
+    if !breaks.is_empty() {
+        for broken in breaks {
+            writeln!(out, "Breaks at {broken}")?;
+        }
+        return Ok(ExitCode::FAILURE);
+    }
+
+    for sheet in book.cue_sheets()? {
+        writeln!(out, "\n{sheet}")?;
+    }
+    Ok(ExitCode::SUCCESS)
+}
+
+fn main() -> ExitCode {
+    rehearse(std::env::args().skip(1)).unwrap_or_else(|error| {
+        eprintln!("{error}");
+        ExitCode::from(2)
+    })
+}

@@ -1,0 +1,94 @@
+use rehearsal::{draw, join, names, phrase, sample_piece, Outcome};
+use std::process::Command;
+use stet_dabke::{stet::Error::Failed, Book, CountError, Move, Obstacle};
+
+#[test]
+fn lines_split_and_rejoin() -> Outcome {
+    let book = sample_piece()?;
+    assert_eq!(book.first_break()?, None);
+    for (count, picture) in [
+        (13, "Omar-Dima  Rami-Salma-Yusuf  *Layla*"),
+        (21, "Layla-Rami-Salma-Yusuf-Omar-Dima"),
+        (35, "(Layla-Rami-Salma-Yusuf-Omar-Dima)"),
+    ] {
+        assert_eq!(draw(&book.formation_at(count)?), picture);
+    }
+    assert_eq!(book.formation_at(36)?.offstage, book.dancers()?);
+    Ok(())
+}
+
+#[test]
+fn an_understudy_mends_an_absence() -> Outcome {
+    let mut book = sample_piece()?;
+    let first = book.mark_absent("Rami")?.expect("Rami leads the split");
+    assert_eq!(first.step.timing.count, 9);
+    assert_eq!(first.obstacle, Obstacle::Absent("Rami".into()));
+    assert!(matches!(book.places_at(9), Err(Failed(CountError::Broken(at))) if at == first));
+    assert_eq!(book.cue_sheet("Omar")?.stops_at, Some(first));
+    assert_eq!(book.swap_parts("Rami", "Nour")?, None);
+    Ok(())
+}
+
+#[test]
+fn a_break_points_to_the_step_to_edit() -> Outcome {
+    let mut book = sample_piece()?;
+    let step = book.mark_absent("Yusuf")?.expect("Yusuf is a tail").step;
+    let mut mended = book.phrases()?.remove(step.timing.phrase);
+    mended.steps[step.index].action = join("Salma", "Omar");
+    assert_eq!(book.replace_phrase(step.timing.phrase, &mended)?, None);
+    Ok(())
+}
+
+#[test]
+fn refusals_say_why_and_leave_the_book_as_it_was() -> Outcome {
+    let mut book = sample_piece()?;
+    let late = phrase("Late", 8, vec![(9, Move::Solo("Omar".into()))]);
+    let messages = [
+        book.replace_phrase(0, &late).unwrap_err().to_string(),
+        book.remove_phrase(4).unwrap_err().to_string(),
+        book.add_dancer("Omar").unwrap_err().to_string(),
+        book.formation_at(37).unwrap_err().to_string(),
+    ];
+    let expected = [
+        "count 9 isn't in a phrase of 8",
+        "there's no phrase at index 4",
+        "Omar is already in the cast",
+        "count 37 isn't in a piece of 36",
+    ];
+    assert_eq!(messages, expected);
+    assert!(book.remove_phrase(usize::MAX).is_err());
+    assert_eq!(book.phrases()?, sample_piece()?.phrases()?);
+    Ok(())
+}
+
+#[test]
+fn names_may_be_arabic() -> Outcome {
+    let line = names(&["ليلى", "عمر", "رامي"]);
+    let mut book = Book::new(&line)?;
+    book.add_phrase(&phrase("دلعونا", 6, vec![(1, Move::Enter(line.clone()))]))?;
+    book.mark_absent(&line[1])?;
+    assert_eq!(book.places_at(6)?[0].left.as_ref(), Some(&line[2]));
+    Ok(())
+}
+
+#[test]
+fn the_caller_prints_cue_sheets_or_breaks() -> Outcome {
+    let run = |absent: &[&str]| {
+        Command::new(env!("CARGO_BIN_EXE_rehearsal"))
+            .args(absent)
+            .output()
+    };
+
+    let works = run(&["Salma"])?;
+    assert_eq!(works.status.code(), Some(0));
+    let text = String::from_utf8(works.stdout)?;
+    assert!(text.contains("count 13 (Parting, 5): Layla steps out for a solo\n    solo\n"));
+    assert!(text.contains("count 36 (Finale, 12): Layla's group exits\n    offstage\n"));
+    assert!(text.contains("Cues for Salma\n  offstage throughout\n"));
+
+    let breaks = run(&["Rami"])?;
+    assert_eq!(breaks.status.code(), Some(1));
+    let text = String::from_utf8(breaks.stdout)?;
+    assert!(text.contains("count 9 (Parting, 1): Rami splits off and leads, but Rami is absent"));
+    Ok(())
+}
