@@ -1,0 +1,46 @@
+//! A piece far larger than a troupe's. Run with `--nocapture` to see how long each call takes.
+
+use rehearsal::{join, phrase, Outcome};
+use std::time::Instant;
+use stet_dabke::{Book, Move};
+
+const DANCERS: usize = 200;
+const PHRASES: usize = 500;
+
+fn timed<T>(label: &str, work: impl FnOnce() -> T) -> T {
+    let start = Instant::now();
+    let result = work();
+    println!("{label}: {:?}", start.elapsed());
+    result
+}
+
+#[test]
+fn a_long_line_passes_the_lead_down_hundreds_of_times() -> Outcome {
+    let line: Vec<String> = (0..DANCERS).map(|at| format!("Dancer {at}")).collect();
+    let dancer = |at: usize| line[at % DANCERS].clone();
+    let mut book = Book::new(&line)?;
+    book.add_phrase(&phrase("Entrance", 8, vec![(1, Move::Enter(line.clone()))]))?;
+
+    // Each leader takes a solo while the others circle, and then goes to the end of the line.
+    for turn in 0..PHRASES {
+        let steps = vec![
+            (1, Move::Solo(dancer(turn))),
+            (2, Move::Circle(dancer(turn + 1))),
+            (7, Move::Split(dancer(turn + 1))),
+            (8, join(&dancer(turn + DANCERS - 1), &dancer(turn))),
+        ];
+        assert_eq!(book.add_phrase(&phrase("Turn", 8, steps))?, None);
+    }
+
+    assert_eq!(timed("recheck", || book.first_break())?, None);
+    let end = book.length()?;
+    let places = timed("places", || book.places_at(end))?;
+    assert_eq!(places[PHRASES % DANCERS].right, None);
+    let rotated: Vec<String> = (PHRASES..PHRASES + DANCERS).map(dancer).collect();
+    assert_eq!(book.formation_at(end)?.groups[0].dancers, rotated);
+
+    let sheets = timed("all cue sheets", || book.cue_sheets())?;
+    let last_cues = sheets.iter().map(|sheet| &sheet.cues.last().unwrap().place);
+    assert!(last_cues.eq(&places));
+    Ok(())
+}
