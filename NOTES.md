@@ -14,3 +14,17 @@
 5. After any edit or absence, the step that's reported is the first that no longer works, and no formation or cue is made up beyond it.
 6. If I follow my cue sheet, I'm where the book says I am on every count.
 7. An edit that's refused changes nothing.
+
+## Other rules
+- Everyone starts offstage, and the formation on a count is the one after all of that count's steps.
+- A dancer is known by name, which can't be blank or shared, and is compared exactly as it's spelled.
+- A step that names someone outside the cast is kept, and breaks. That holds for an entrance too.
+- An absence lasts for the whole piece. It never rewrites a step, so a cue quotes an entrance as it was written, and then gives the real neighbors.
+- An entrance breaks if everyone in it is absent.
+- A line or circle that's down to one dancer is a solo.
+- A circle keeps its leader. If they step out, the dancer behind them leads.
+- A step that would change nothing breaks, such as a split at a line's leader, or a solo by a soloist.
+- A join of one line's two ends breaks, so that an edit never turns a join into a circle unnoticed.
+- `breaks` leaves out each broken step and carries on, so a later break may only follow from an earlier one.
+- A dancer gets a cue when a step changes their hands, their leader, their number in the group or its shape.
+- A phrase is refused if it has no counts, or a step outside them. Phrases may share a name.
