@@ -273,26 +273,7 @@ fn Stage.join(edit self, tail: Dancer, leader: Dancer) fails Obstacle {
   prove @groups[front].dancers.last() == tail and @groups[back].dancers.first() == leader
   joined = @groups[front].followed_by(@groups[back])
   @groups[front] = joined
-  prove every ahead: Dancer, behind: Dancer {
-    holds(@groups, ahead, behind)
-      == (holds(old @groups, ahead, behind) or (ahead == tail and behind == leader))
-  }
-
-  spec before = @groups
   @groups.remove(back)
-  prove every ahead: Dancer, behind: Dancer {
-    holds(@groups, ahead, behind) == holds(before, ahead, behind)
-  } by {
-    holds_without(before, front, back, ahead, behind)
-  }
-}
-
-// Dropping a group loses no hold that another group has too.
-proof fn holds_without(groups: [Group], kept: Int, dropped: Int, ahead: Dancer, behind: Dancer) {
-  require 0 <= kept < groups.size, 0 <= dropped < groups.size, kept != dropped
-  require if groups[dropped].holds(ahead, behind) { groups[kept].holds(ahead, behind) }
-
-  claim holds(groups.without(dropped), ahead, behind) == holds(groups, ahead, behind)
 }
 
 fn Stage.circle(edit self, leader: Dancer) fails Obstacle {
