@@ -19,6 +19,8 @@ pub CastError is Shown {
 pub type Cast { pub readonly dancers: List<Dancer>, pub readonly absent: List<Dancer> }
   // No two dancers share a name.
   claim every dancer: Dancer { @dancers.count_of(dancer) <= 1 }
+  // Only they can be absent, and none is listed twice.
+  claim every dancer: Dancer { @absent.count_of(dancer) <= @dancers.count_of(dancer) }
 
 pub fn Cast.new(dancers: [Dancer]) -> Cast fails CastError {
   var cast = Cast { dancers: [], absent: [] }

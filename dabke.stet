@@ -35,6 +35,13 @@ CountError is Shown {
 
 // A book with no phrases yet, and all of these dancers present.
 export fn Book.new(dancers: [Dancer]) -> Book fails CastError {
+  claim succeeds
+    == every dancer in dancers { not dancer.is_blank() and dancers.count_of(dancer) == 1 }
+
+  claim if succeeds {
+    result.dancers() == dancers and result.absent().is_empty() and result.phrases().is_empty()
+  }
+
   Book { cast: Cast.new(dancers), piece: Piece.new() }
 }
 
@@ -50,39 +57,60 @@ export fn Book.length(self) -> Int { @piece.length }
 
 // Adds a phrase at the end.
 export fn Book.add_phrase(edit self, phrase: Phrase) -> Break? fails PieceError {
+  claim if succeeds { result == @first_break() }
+
   @insert_phrase(@piece.phrases.size, phrase)
 }
 
 // Adds a phrase so that it has this index, from 0.
 export fn Book.insert_phrase(edit self, at: Size, phrase: Phrase) -> Break? fails PieceError {
+  claim if succeeds { result == @first_break() }
+
   @piece.insert(at, phrase)
   @first_break()
 }
 
 // Changes a phrase's name, length or steps.
 export fn Book.replace_phrase(edit self, at: Size, phrase: Phrase) -> Break? fails PieceError {
+  claim if succeeds { result == @first_break() }
+
   @piece.replace(at, phrase)
   @first_break()
 }
 
 export fn Book.remove_phrase(edit self, at: Size) -> Break? fails PieceError {
+  claim if succeeds { result == @first_break() }
+
   @piece.remove(at)
   @first_break()
 }
 
 // Moves a phrase so that its index becomes `to`.
 export fn Book.move_phrase(edit self, from: Size, to: Size) -> Break? fails PieceError {
+  claim if succeeds { result == @first_break() }
+
   @piece.move(from, to)
   @first_break()
 }
 
 export fn Book.add_dancer(edit self, dancer: Dancer) -> Break? fails CastError {
+  claim if succeeds { result == @first_break() }
+  claim succeeds == (not dancer.is_blank() and not (old self).dancers().has(dancer))
+  claim if succeeds { @dancers() == (old self).dancers() + [dancer] }
+  claim @absent() == (old self).absent() and @piece == old @piece
+
   @cast.add(dancer)
   @first_break()
 }
 
 // Takes a dancer out of the cast. Every step that still names them breaks, even an entrance.
 export fn Book.remove_dancer(edit self, dancer: Dancer) -> Break? fails CastError {
+  claim if succeeds { result == @first_break() }
+  claim succeeds == (old self).dancers().has(dancer)
+  claim @dancers() == (old self).dancers().filter(other => other != dancer)
+  claim @absent() == (old self).absent().filter(other => other != dancer)
+  claim @piece == old @piece
+
   @cast.remove(dancer)
   @first_break()
 }
@@ -90,13 +118,25 @@ export fn Book.remove_dancer(edit self, dancer: Dancer) -> Break? fails CastErro
 // Keeps a dancer offstage for the whole piece. Entrances close up around them, and any other step
 // that names them breaks. The phrases stay as they were written.
 export fn Book.mark_absent(edit self, dancer: Dancer) -> Break? fails CastError {
+  claim if succeeds { result == @first_break() }
+  claim succeeds == @dancers().has(dancer)
   claim if succeeds { @absent().has(dancer) }
+  claim every other: Dancer {
+    other == dancer or @absent().has(other) == (old self).absent().has(other)
+  }
+
+  claim @dancers() == (old self).dancers() and @piece == old @piece
 
   @cast.mark_absent(dancer)
   @first_break()
 }
 
 export fn Book.mark_present(edit self, dancer: Dancer) -> Break? fails CastError {
+  claim if succeeds { result == @first_break() }
+  claim succeeds == @dancers().has(dancer)
+  claim @absent() == (old self).absent().filter(other => other != dancer)
+  claim @dancers() == (old self).dancers() and @piece == old @piece
+
   @cast.mark_present(dancer)
   @first_break()
 }
@@ -104,6 +144,8 @@ export fn Book.mark_present(edit self, dancer: Dancer) -> Break? fails CastError
 // Exchanges two dancers' names in every step, as when an understudy takes over a part. Doing it
 // again gives the parts back.
 export fn Book.swap_parts(edit self, one: Dancer, other: Dancer) -> Break? fails CastError {
+  claim if succeeds { result == @first_break() }
+
   @cast.check_has(one)
   @cast.check_has(other)
   @piece.swap_parts(one, other)

@@ -94,6 +94,36 @@ test "a step that names someone outside the cast breaks until they join it" {
   expect verdict(book.add_dancer("Omar")) == "works"
 }
 
+test "one dancer's return or removal leaves the others absent" {
+  var book = sample()
+  for dancer in ["Omar", "Salma", "Nour"] { _ = book.mark_absent(dancer) }
+  _ = book.mark_present("Omar")
+  expect book.absent() == ["Salma", "Nour"]
+  _ = book.remove_dancer("Nour")
+  expect book.absent() == ["Salma"]
+  _ = book.remove_dancer("Layla")
+  expect book.absent() == ["Salma"]
+}
+
+test "a return or a new dancer reports the step that still breaks" {
+  var book = sample()
+  for dancer in ["Rami", "Salma"] { _ = book.mark_absent(dancer) }
+  expect verdict(book.mark_present("Rami")) == "17: Salma is absent"
+  expect verdict(book.add_dancer("Huda")) == "17: Salma is absent"
+}
+
+test "a dancer's return can break a step that was written without them" {
+  var book = sample()
+  _ = book.mark_absent("Nour")
+  guests = eight_counts("Guests", [
+    (1, :exit("Rami")),
+    (2, :enter(["Nour", "Omar", "Rami"])),
+    (3, :circle("Omar")),
+  ])
+  expect verdict(book.add_phrase(guests)) == "works"
+  expect verdict(book.mark_present("Nour")) == "27: Omar's right hand is holding Nour"
+}
+
 test "a cue sheet says when a dancer's place changes, and whom they then hold" {
   expect "{sample().cue_sheet("Layla")}".lines() == [
     "Cues for Layla",
