@@ -53,18 +53,30 @@ export fn Book.absent(self) -> List<Dancer> { @cast.absent }
 export fn Book.phrases(self) -> List<Phrase> { @piece.phrases }
 
 // How many counts the piece lasts. They're numbered from 1.
-export fn Book.length(self) -> Int { @piece.length }
+export fn Book.length(self) -> Int {
+  claim result == @phrases().sum(phrase => phrase.length)
+
+  @piece.length
+}
 
 // Adds a phrase at the end.
 export fn Book.add_phrase(edit self, phrase: Phrase) -> Break? fails PieceError {
   claim if succeeds { result == @first_break() }
+  claim succeeds == phrase.fits_beside((old self).length())
+  claim if succeeds { @phrases() == (old self).phrases() + [phrase] }
+  claim @cast == old @cast
 
   @insert_phrase(@piece.phrases.size, phrase)
 }
 
 // Adds a phrase so that it has this index, from 0.
 export fn Book.insert_phrase(edit self, at: Size, phrase: Phrase) -> Break? fails PieceError {
+  spec before = (old self).phrases()
+
   claim if succeeds { result == @first_break() }
+  claim succeeds == (at <= before.size and phrase.fits_beside((old self).length()))
+  claim if succeeds { @phrases() == before[..at] + [phrase] + before[at..] }
+  claim @cast == old @cast
 
   @piece.insert(at, phrase)
   @first_break()
@@ -72,14 +84,25 @@ export fn Book.insert_phrase(edit self, at: Size, phrase: Phrase) -> Break? fail
 
 // Changes a phrase's name, length or steps.
 export fn Book.replace_phrase(edit self, at: Size, phrase: Phrase) -> Break? fails PieceError {
+  spec before = (old self).phrases()
+
   claim if succeeds { result == @first_break() }
+  claim succeeds
+    == (at < before.size and phrase.fits_beside((old self).length() - before[at].length))
+  claim if succeeds { @phrases() == before.with_item_at(at, phrase) }
+  claim @cast == old @cast
 
   @piece.replace(at, phrase)
   @first_break()
 }
 
 export fn Book.remove_phrase(edit self, at: Size) -> Break? fails PieceError {
+  spec before = (old self).phrases()
+
   claim if succeeds { result == @first_break() }
+  claim succeeds == (at < before.size)
+  claim if succeeds { @phrases() == before.without(at) }
+  claim @cast == old @cast
 
   @piece.remove(at)
   @first_break()
@@ -87,7 +110,15 @@ export fn Book.remove_phrase(edit self, at: Size) -> Break? fails PieceError {
 
 // Moves a phrase so that its index becomes `to`.
 export fn Book.move_phrase(edit self, from: Size, to: Size) -> Break? fails PieceError {
+  spec before = (old self).phrases()
+
   claim if succeeds { result == @first_break() }
+  claim succeeds == (from < before.size and to < before.size)
+  claim if succeeds {
+    @phrases()[to] == before[from] and @phrases().without(to) == before.without(from)
+  }
+
+  claim @cast == old @cast
 
   @piece.move(from, to)
   @first_break()
@@ -145,6 +176,9 @@ export fn Book.mark_present(edit self, dancer: Dancer) -> Break? fails CastError
 // again gives the parts back.
 export fn Book.swap_parts(edit self, one: Dancer, other: Dancer) -> Break? fails CastError {
   claim if succeeds { result == @first_break() }
+  claim succeeds == (@dancers().has(one) and @dancers().has(other))
+  claim if succeeds { @piece.is_swap_of(old @piece, one, other) }
+  claim @cast == old @cast
 
   @cast.check_has(one)
   @cast.check_has(other)

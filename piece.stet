@@ -62,6 +62,11 @@ spec fn Phrase.is_well_formed(self) -> Bool {
   @length >= 1 and every step in @steps { 1 <= step.count <= @length }
 }
 
+// Whether a phrase may go in a piece whose other phrases last this long.
+pub spec fn Phrase.fits_beside(self, other_counts: Int) -> Bool {
+  @is_well_formed() and other_counts + @length <= Int.max_value()
+}
+
 pub fn Piece.new() -> Piece { Piece { phrases: [], length: 0 } }
 
 // Checks that a phrase can go in a piece whose other phrases last this long.
@@ -101,9 +106,58 @@ pub fn Piece.move(edit self, from: Size, to: Size) fails PieceError {
   @phrases.insert(to, phrase)
 }
 
+// Whether this is the earlier piece with two names exchanged, and nothing else changed.
+pub spec fn Piece.is_swap_of(self, earlier: Piece, one: Dancer, other: Dancer) -> Bool {
+  @phrases.size == earlier.phrases.size
+    and every at, phrase in @phrases { phrase.is_swap_of(earlier.phrases[at], one, other) }
+}
+
+spec fn Phrase.is_swap_of(self, earlier: Phrase, one: Dancer, other: Dancer) -> Bool {
+  @name == earlier.name
+    and @length == earlier.length
+    and @steps.size == earlier.steps.size
+    and every index, step in @steps {
+      step.count == earlier.steps[index].count
+        and is_swapped_move(step.action, earlier.steps[index].action, one, other)
+    }
+}
+
+spec fn is_swapped_move(now: Move, earlier: Move, one: Dancer, other: Dancer) -> Bool {
+  match earlier {
+    :enter(dancers) =>
+      now is :enter(line) and line == dancers.map(dancer => swapped(dancer, one, other))
+    :exit(dancer) => now == :exit(swapped(dancer, one, other))
+    :split(dancer) => now == :split(swapped(dancer, one, other))
+    :join(tail, leader) => now == :join(swapped(tail, one, other), swapped(leader, one, other))
+    :circle(leader) => now == :circle(swapped(leader, one, other))
+    :solo(dancer) => now == :solo(swapped(dancer, one, other))
+  }
+}
+
+spec fn swapped(dancer: Dancer, one: Dancer, other: Dancer) -> Dancer {
+  if dancer == one { other } else if dancer == other { one } else { dancer }
+}
+
 pub fn Piece.swap_parts(edit self, one: Dancer, other: Dancer) {
-  for edit phrase in @phrases {
-    for edit step in phrase.steps {
+  claim @is_swap_of(old self, one, other)
+
+  for at, edit phrase in @phrases {
+    invariant @phrases.size == old @phrases.size
+    invariant every done in 0..at { @phrases[done].is_swap_of((old @phrases)[done], one, other) }
+    invariant every rest in at..@phrases.size { @phrases[rest] == (old @phrases)[rest] }
+
+    spec written = phrase
+    for index, edit step in phrase.steps {
+      invariant phrase.name == written.name
+        and phrase.length == written.length
+        and phrase.steps.size == written.steps.size
+      invariant every done in 0..index {
+        phrase.steps[done].count == written.steps[done].count
+          and is_swapped_move(phrase.steps[done].action, written.steps[done].action, one, other)
+      }
+
+      invariant every rest in index..phrase.steps.size { phrase.steps[rest] == written.steps[rest] }
+
       step.action = step.action.recast(dancer => {
         if dancer == one { other } else if dancer == other { one } else { dancer }
       })
