@@ -165,15 +165,70 @@ pub fn Piece.swap_parts(edit self, one: Dancer, other: Dancer) {
   }
 }
 
+// Whether this step is written in the piece, and is numbered after the earlier phrases' counts.
+spec fn Piece.has_step(self, step: TimedStep) -> Bool {
+  @phrases.get(step.timing.phrase) is some(phrase)
+    and phrase.steps.get(step.index) is some(written)
+    and step.action == written.action
+    and step.timing.phrase_name == phrase.name
+    and step.timing.phrase_count == written.count
+    and step.timing.count
+      == @phrases[..step.timing.phrase].sum(earlier => earlier.length) + written.count
+}
+
+// Whether steps are in order of count, and on the same count, as their phrase lists them.
+pub spec fn in_dance_order(steps: [TimedStep]) -> Bool {
+  every later in 0..steps.size {
+    every earlier in 0..later { steps[earlier].comes_before(steps[later]) }
+  }
+}
+
+spec fn TimedStep.comes_before(self, other: TimedStep) -> Bool {
+  @timing.count < other.timing.count or (@timing == other.timing and @index < other.index)
+}
+
+spec fn lists_step(steps: [TimedStep], phrase: Int, index: Int) -> Bool {
+  any step in steps { step.timing.phrase == phrase and step.index == index }
+}
+
 // Every step of the piece, in the order that they're danced.
 pub fn Piece.schedule(self) -> List<TimedStep> {
+  // No step is made up or left out, and the order is strict, so none is repeated.
+  claim every step in result { @has_step(step) and 1 <= step.timing.count <= @length }
+  claim every at, phrase in @phrases {
+    every index in 0..phrase.steps.size { lists_step(result, at, index) }
+  }
+
+  claim in_dance_order(result)
+
   var steps = List<TimedStep>(), start = 0
   for at, phrase in @phrases {
     invariant start == @phrases[..at].sum(earlier => earlier.length)
+    invariant every step in steps { @has_step(step) and 1 <= step.timing.count <= start }
+    invariant every done in 0..at {
+      every index in 0..@phrases[done].steps.size { lists_step(steps, done, index) }
+    }
+
+    invariant ties_are_as_listed(steps)
 
     prove start + phrase.length == @phrases[..at + 1].sum(earlier => earlier.length)
     prove 0 <= start and start + phrase.length <= Int.max_value()
     for index, step in phrase.steps {
+      invariant every timed in steps {
+        @has_step(timed) and 1 <= timed.timing.count <= start + phrase.length
+      }
+
+      invariant every timed in steps {
+        timed.timing.count <= start or (timed.timing.phrase == at and timed.index < index)
+      }
+
+      invariant every done in 0..at {
+        every listed in 0..@phrases[done].steps.size { lists_step(steps, done, listed) }
+      }
+
+      invariant every listed in 0..index { lists_step(steps, at, listed) }
+      invariant ties_are_as_listed(steps)
+
       timing = Timing {
         count: start + step.count,
         phrase: at,
@@ -189,4 +244,15 @@ pub fn Piece.schedule(self) -> List<TimedStep> {
 
   steps.sort_by_int(step => step.timing.count)
   steps
+}
+
+// Whether the steps that share a count are in order, as they have to be before a stable sort.
+spec fn ties_are_as_listed(steps: [TimedStep]) -> Bool {
+  every later in 0..steps.size {
+    every earlier in 0..later {
+      if steps[earlier].timing.count == steps[later].timing.count {
+        steps[earlier].comes_before(steps[later])
+      }
+    }
+  }
 }
