@@ -73,6 +73,13 @@ pub fn Group.without(self, at: Size) -> Group {
   require @dancers.size >= 2, at < @dancers.size
 
   claim result.dancers == @dancers.without(at)
+  claim if @has_no_repeats() {
+    every ahead: Dancer, behind: Dancer {
+      result.holds(ahead, behind)
+        == ((@holds(ahead, behind) and ahead != @dancers[at] and behind != @dancers[at])
+          or (@place(at).right == ahead and @place(at).left == behind and ahead != behind))
+    }
+  }
 
   dancers = @dancers[..at] + @dancers[at + 1..]
   Group { shape: if dancers.size == 1 { :solo } else { @shape }, dancers }
@@ -82,6 +89,12 @@ pub fn Group.without(self, at: Size) -> Group {
 pub spec fn Group.holds(self, ahead: Dancer, behind: Dancer) -> Bool {
   (any at in 1..@dancers.size { @dancers[at - 1] == ahead and @dancers[at] == behind })
     or (@shape == :circle and @dancers.last() == ahead and @dancers.first() == behind)
+}
+
+pub spec fn Group.has_no_repeats(self) -> Bool {
+  every later in 0..@dancers.size {
+    every earlier in 0..later { @dancers[earlier] != @dancers[later] }
+  }
 }
 
 pub fn Group.place(self, at: Size) -> Place {

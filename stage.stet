@@ -154,6 +154,10 @@ spec fn holds(groups: [Group], ahead: Dancer, behind: Dancer) -> Bool {
   any group in groups { group.holds(ahead, behind) }
 }
 
+spec fn are_together(groups: [Group], one: Dancer, other: Dancer) -> Bool {
+  any group in groups { group.dancers.has(one) and group.dancers.has(other) }
+}
+
 pub fn Stage.place(self, dancer: Dancer) -> Place {
   claim result.dancer == dancer
   claim (result.role == :offstage) == (appearances(@groups, dancer) == 0)
@@ -167,6 +171,13 @@ pub fn Stage.place(self, dancer: Dancer) -> Place {
 pub fn Stage.perform(edit self, move: Move) fails Obstacle {
   claim @cast == old @cast
   claim if fails { identical(self, old self) }
+
+  // Nobody comes on or goes off, except by an entrance or an exit.
+  claim if move is not :enter(_) and move is not :exit(_) {
+    every dancer: Dancer {
+      appearances(@groups, dancer) == appearances(old @groups, dancer)
+    }
+  }
 
   match move {
     :enter(dancers) => @enter(dancers)
@@ -230,11 +241,46 @@ fn Stage.enter(edit self, dancers: [Dancer]) fails Obstacle {
 }
 
 fn Stage.exit(edit self, dancer: Dancer) fails Obstacle {
+  claim succeeds == (appearances(old @groups, dancer) > 0)
+
+  // The dancer's group goes off and lets go. Everyone else stays, and keeps their holds.
+  claim if succeeds {
+    every other: Dancer {
+      appearances(@groups, other)
+        == if are_together(old @groups, dancer, other) {
+          0
+        } else {
+          appearances(old @groups, other)
+        }
+    }
+  }
+
+  claim if succeeds {
+    every ahead: Dancer, behind: Dancer {
+      holds(@groups, ahead, behind)
+        == (holds(old @groups, ahead, behind) and not are_together(old @groups, dancer, ahead))
+    }
+  }
+
   (index, _) = @locate(dancer)
+  proof nobody_is_shared(@groups, index)
+  prove every other: Dancer {
+    are_together(@groups, dancer, other) == @groups[index].dancers.has(other)
+  }
+
   @groups.remove(index)
 }
 
 fn Stage.split(edit self, dancer: Dancer) fails Obstacle {
+  claim succeeds == ((old self).place(dancer).right is not none)
+
+  // It drops the hold of that dancer's right hand, and changes no other.
+  claim if succeeds {
+    every ahead: Dancer, behind: Dancer {
+      holds(@groups, ahead, behind) == (holds(old @groups, ahead, behind) and behind != dancer)
+    }
+  }
+
   (index, at) = @locate(dancer)
   dancers = @groups[index].dancers
   if @groups[index].shape == :circle {
@@ -277,6 +323,20 @@ fn Stage.join(edit self, tail: Dancer, leader: Dancer) fails Obstacle {
 }
 
 fn Stage.circle(edit self, leader: Dancer) fails Obstacle {
+  claim succeeds
+    == ((old self).place(leader).right is none and (old self).place(leader).left is not none)
+
+  // The free left hand of the leader's own line takes the leader's right, and nobody lets go.
+  claim if succeeds {
+    every ahead: Dancer, behind: Dancer {
+      holds(@groups, ahead, behind)
+        == (holds(old @groups, ahead, behind)
+          or (behind == leader
+            and are_together(old @groups, leader, ahead)
+            and (old self).place(ahead).left is none))
+    }
+  }
+
   (index, _) = @locate(leader)
   if @place(leader).right is some(holding) { fail :right_hand_taken(leader, holding) }
   if @groups[index].shape == :solo { fail :alone(leader) }
@@ -284,8 +344,50 @@ fn Stage.circle(edit self, leader: Dancer) fails Obstacle {
 }
 
 fn Stage.solo(edit self, dancer: Dancer) fails Obstacle {
+  spec was = (old self).place(dancer)
+
+  claim succeeds == (was.right is not none or was.left is not none)
+
+  // The dancer lets go with both hands, two neighbors take each other's, and no other hold changes.
+  claim if succeeds {
+    every ahead: Dancer, behind: Dancer {
+      holds(@groups, ahead, behind)
+        == ((holds(old @groups, ahead, behind) and ahead != dancer and behind != dancer)
+          or (was.right == ahead and was.left == behind and ahead != behind))
+    }
+  }
+
   (index, at) = @locate(dancer)
   if @groups[index].shape == :solo { fail :alone(dancer) }
+  proof nobody_is_shared(@groups, index)
+  spec before = @groups
+  prove was == @groups[index].place(at)
   @groups[index] = @groups[index].without(at)
+  prove every ahead: Dancer, behind: Dancer {
+    @groups[index].holds(ahead, behind)
+      == ((before[index].holds(ahead, behind) and ahead != dancer and behind != dancer)
+        or (was.right == ahead and was.left == behind and ahead != behind))
+  }
+
   @groups.push(Group.open([dancer]))
+}
+
+// Nobody in one group is in another as well, or in that one twice.
+proof fn nobody_is_shared(groups: [Group], index: Int) {
+  require 0 <= index < groups.size
+  require every dancer: Dancer { appearances(groups, dancer) <= 1 }
+
+  claim groups[index].has_no_repeats()
+  claim every other, group in groups {
+    other == index or every dancer in group.dancers { not groups[index].dancers.has(dancer) }
+  }
+
+  dancers = groups[index].dancers
+  prove every dancer in dancers { dancers.count_of(dancer) <= appearances(groups, dancer) }
+  prove every other, group in groups {
+    every dancer in group.dancers {
+      other == index
+        or group.dancers.count_of(dancer) + dancers.count_of(dancer) <= appearances(groups, dancer)
+    }
+  }
 }
