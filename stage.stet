@@ -2,6 +2,7 @@
 
 import ./cast { Cast, Dancer }
 import ./group { Group, Place }
+import ./model { Chain, chains_of }
 
 pub type Move =
   // These dancers come on as a line, leader first, or one comes on as a solo. The line closes up
@@ -100,6 +101,13 @@ pub spec fn appearances(groups: [Group], dancer: Dancer) -> Int {
   groups.sum(group => group.dancers.count_of(dancer))
 }
 
+pub spec fn Stage.chains(self) -> List<Chain> { chains_of(@groups) }
+
+// Whether this is the stage that the model expects. If it allows no such move, nothing may succeed.
+spec fn Stage.matches(self, expected: List<Chain>?, was_made: Bool) -> Bool {
+  if was_made { expected == @chains() } else { expected is none }
+}
+
 // An empty stage, with the whole cast in the wings.
 pub fn Stage.new(take cast: Cast) -> Stage { Stage { cast, groups: [] } }
 
@@ -115,8 +123,15 @@ pub fn Stage.formation(self) -> Formation {
 
 // Everyone's place, in the cast's order.
 pub fn Stage.places(self) -> List<Place> {
+  claim result == @cast.dancers.map(dancer => model.place_of(@chains(), dancer))
   claim result.map(place => place.dancer) == @cast.dancers
   claim holds_are_mutual(result)
+
+  prove every group in @groups {
+    every dancer in group.dancers {
+      appearances(@groups, dancer) > 0 and @cast.dancers.has(dancer)
+    }
+  }
 
   places = @cast.dancers.map(dancer => @place(dancer))
   prove every ahead: Dancer, behind: Dancer {
@@ -159,6 +174,7 @@ spec fn are_together(groups: [Group], one: Dancer, other: Dancer) -> Bool {
 }
 
 pub fn Stage.place(self, dancer: Dancer) -> Place {
+  claim result == model.place_of(@chains(), dancer)
   claim result.dancer == dancer
   claim (result.role == :offstage) == (appearances(@groups, dancer) == 0)
   claim every other: Dancer { (result.left == other) == holds(@groups, dancer, other) }
@@ -169,6 +185,7 @@ pub fn Stage.place(self, dancer: Dancer) -> Place {
 }
 
 pub fn Stage.perform(edit self, move: Move) fails Obstacle {
+  claim @matches(model.after_move(@cast, (old self).chains(), move), succeeds)
   claim @cast == old @cast
   claim if fails { identical(self, old self) }
 
@@ -192,6 +209,12 @@ pub fn Stage.perform(edit self, move: Move) fails Obstacle {
 // Returns the index of the dancer's group, and the dancer's index within it.
 fn Stage.find(self, dancer: Dancer) -> (Size, Size)? {
   claim (result is none) == (appearances(@groups, dancer) == 0)
+  claim match result {
+    none => model.chain_with(@chains(), dancer) is none
+    some((index, at)) =>
+      model.chain_with(@chains(), dancer) == index and @groups[index].dancers.find(dancer) == at
+  }
+
   claim every index, group in @groups {
     every at, other in group.dancers {
       if other == dancer { result is some(found) and found.0 == index and found.1 == at }
@@ -220,6 +243,8 @@ fn Stage.locate(self, dancer: Dancer) -> (Size, Size) fails Obstacle {
 }
 
 fn Stage.enter(edit self, dancers: [Dancer]) fails Obstacle {
+  claim @matches(model.after_entrance(@cast, (old self).chains(), dancers), succeeds)
+
   // Those who are present come on in the order that was written.
   claim if succeeds {
     @groups.size == old @groups.size + 1
@@ -229,7 +254,13 @@ fn Stage.enter(edit self, dancers: [Dancer]) fails Obstacle {
   }
 
   var present = List<Dancer>()
-  for dancer in dancers {
+  for at, dancer in dancers {
+    invariant present == dancers[..at].filter(other => not @cast.absent.has(other))
+    invariant every other in dancers[..at] { @cast.dancers.has(other) }
+    invariant every other in present {
+      present.count_of(other) == 1 and model.chain_with(@chains(), other) is none
+    }
+
     if not @cast.dancers.has(dancer) { fail :not_in_cast(dancer) }
     if @cast.absent.has(dancer) { continue }
     if present.has(dancer) or @find(dancer) is not none { fail :enters_twice(dancer) }
@@ -241,6 +272,7 @@ fn Stage.enter(edit self, dancers: [Dancer]) fails Obstacle {
 }
 
 fn Stage.exit(edit self, dancer: Dancer) fails Obstacle {
+  claim @matches(model.after_exit((old self).chains(), dancer), succeeds)
   claim succeeds == (appearances(old @groups, dancer) > 0)
 
   // The dancer's group goes off and lets go. Everyone else stays, and keeps their holds.
@@ -272,6 +304,7 @@ fn Stage.exit(edit self, dancer: Dancer) fails Obstacle {
 }
 
 fn Stage.split(edit self, dancer: Dancer) fails Obstacle {
+  claim @matches(model.after_split((old self).chains(), dancer), succeeds)
   claim succeeds == ((old self).place(dancer).right is not none)
 
   // It drops the hold of that dancer's right hand, and changes no other.
@@ -294,6 +327,8 @@ fn Stage.split(edit self, dancer: Dancer) fails Obstacle {
 }
 
 fn Stage.join(edit self, tail: Dancer, leader: Dancer) fails Obstacle {
+  claim @matches(model.after_join((old self).chains(), tail, leader), succeeds)
+
   // It's made exactly when these are free ends of two different groups.
   claim succeeds
     == (appearances(old @groups, tail) > 0
@@ -323,6 +358,7 @@ fn Stage.join(edit self, tail: Dancer, leader: Dancer) fails Obstacle {
 }
 
 fn Stage.circle(edit self, leader: Dancer) fails Obstacle {
+  claim @matches(model.after_circle((old self).chains(), leader), succeeds)
   claim succeeds
     == ((old self).place(leader).right is none and (old self).place(leader).left is not none)
 
@@ -346,6 +382,7 @@ fn Stage.circle(edit self, leader: Dancer) fails Obstacle {
 fn Stage.solo(edit self, dancer: Dancer) fails Obstacle {
   spec was = (old self).place(dancer)
 
+  claim @matches(model.after_solo((old self).chains(), dancer), succeeds)
   claim succeeds == (was.right is not none or was.left is not none)
 
   // The dancer lets go with both hands, two neighbors take each other's, and no other hold changes.

@@ -1,0 +1,107 @@
+// The dance in plain terms, for claims to compare the library with. None of this is built, and it
+// has to stay apart from the code that it judges, so that one slip can't change both.
+
+import ./cast { Cast, Dancer }
+import ./group { Group, Place, Spot }
+import ./stage { Move }
+
+// A line, circle or solo, leader first.
+pub spec data Chain { is_circle: Bool, dancers: List<Dancer> }
+
+pub spec fn chains_of(groups: [Group]) -> List<Chain> {
+  groups.map(group => Chain { is_circle: group.shape == :circle, dancers: group.dancers })
+}
+
+spec fn line(dancers: [Dancer]) -> Chain { Chain { is_circle: false, dancers } }
+
+// The index of the dancer's chain, or none if they're offstage.
+pub spec fn chain_with(chains: [Chain], dancer: Dancer) -> Int? {
+  chains.find_where(chain => chain.dancers.has(dancer))
+}
+
+// The stage after a move, or none if the move can't be made.
+pub spec fn after_move(cast: Cast, chains: [Chain], move: Move) -> List<Chain>? {
+  match move {
+    :enter(dancers) => after_entrance(cast, chains, dancers)
+    :exit(dancer) => after_exit(chains, dancer)
+    :split(dancer) => after_split(chains, dancer)
+    :join(tail, leader) => after_join(chains, tail, leader)
+    :circle(leader) => after_circle(chains, leader)
+    :solo(dancer) => after_solo(chains, dancer)
+  }
+}
+
+pub spec fn after_entrance(cast: Cast, chains: [Chain], dancers: [Dancer]) -> List<Chain>? {
+  present = dancers.filter(dancer => not cast.absent.has(dancer))
+  can_enter = present.size > 0
+    and (every dancer in dancers { cast.dancers.has(dancer) })
+    and every dancer in present {
+      present.count_of(dancer) == 1 and chain_with(chains, dancer) is none
+    }
+
+  if can_enter { chains + [line(present)] } else { none }
+}
+
+pub spec fn after_exit(chains: [Chain], dancer: Dancer) -> List<Chain>? {
+  index = chain_with(chains, dancer) else return none
+  chains.without(index)
+}
+
+pub spec fn after_split(chains: [Chain], dancer: Dancer) -> List<Chain>? {
+  index = chain_with(chains, dancer) else return none
+  dancers = chains[index].dancers
+  at = dancers.find(dancer) else return none
+  if chains[index].is_circle {
+    return chains.with_item_at(index, line(dancers[at..] + dancers[..at]))
+  }
+
+  if at == 0 { return none }
+  chains.with_item_at(index, line(dancers[..at])) + [line(dancers[at..])]
+}
+
+pub spec fn after_join(chains: [Chain], tail: Dancer, leader: Dancer) -> List<Chain>? {
+  front = chain_with(chains, tail) else return none
+  back = chain_with(chains, leader) else return none
+  if front == back or chains[front].is_circle or chains[back].is_circle { return none }
+  if chains[front].dancers.last() != tail or chains[back].dancers.first() != leader { return none }
+  chains.with_item_at(front, line(chains[front].dancers + chains[back].dancers)).without(back)
+}
+
+pub spec fn after_circle(chains: [Chain], leader: Dancer) -> List<Chain>? {
+  index = chain_with(chains, leader) else return none
+  dancers = chains[index].dancers
+  if chains[index].is_circle or dancers.size < 2 or dancers[0] != leader { return none }
+  chains.with_item_at(index, Chain { is_circle: true, dancers })
+}
+
+pub spec fn after_solo(chains: [Chain], dancer: Dancer) -> List<Chain>? {
+  index = chain_with(chains, dancer) else return none
+  at = chains[index].dancers.find(dancer) else return none
+  others = chains[index].dancers.without(at)
+  if others.size == 0 { return none }
+  rest = Chain { is_circle: chains[index].is_circle and others.size > 1, dancers: others }
+  chains.with_item_at(index, rest) + [line([dancer])]
+}
+
+// A dancer's place on this stage.
+pub spec fn place_of(chains: [Chain], dancer: Dancer) -> Place {
+  offstage = Place { dancer, role: :offstage, right: none, left: none }
+  index = chain_with(chains, dancer) else return offstage
+  dancers = chains[index].dancers
+  at = dancers.find(dancer) else return offstage
+  if dancers.size == 1 { return Place { ..offstage, role: :solo } }
+
+  // No real list reaches this limit, which only lets the number fit in a Size.
+  spot = Spot { leader: dancers[0], number: min(at + 1, 1 << 56) }
+  (right, left) = (dancers.get(at - 1), dancers.get(at + 1))
+  if chains[index].is_circle {
+    Place {
+      dancer,
+      role: :in_circle(spot),
+      right: right else dancers.last(),
+      left: left else dancers.first(),
+    }
+  } else {
+    Place { dancer, role: :in_line(spot), right, left }
+  }
+}
