@@ -6,6 +6,7 @@ must only panic explicitly
 import ./cast { Cast, CastError, Dancer }
 import ./cues { CueSheet }
 import ./group { Place }
+import ./model { chains_of }
 import ./piece { Phrase, Piece, PieceError }
 import ./rehearsal { Break }
 import ./stage { Formation, Stage, appearances, holds_are_mutual }
@@ -188,16 +189,29 @@ export fn Book.swap_parts(edit self, one: Dancer, other: Dancer) -> Break? fails
 
 // The first step that doesn't work, or none if the whole piece can be danced.
 export fn Book.first_break(self) -> Break? {
+  claim result?.step == model.broken_steps(@cast, @piece.schedule()).first()
+
   _ = rehearsal.stage_at(@cast, @piece.schedule(), @length()) catch first { return first }
   none
 }
 
 // Every step that doesn't work, in order, if the dancers leave each of those out and carry on.
 // Mending one may mend those after it, or break others.
-export fn Book.breaks(self) -> List<Break> { rehearsal.breaks(@cast, @piece.schedule()) }
+export fn Book.breaks(self) -> List<Break> {
+  claim result.map(broken => broken.step) == model.broken_steps(@cast, @piece.schedule())
+
+  rehearsal.breaks(@cast, @piece.schedule())
+}
 
 // The lines, circles and solos on a count, once its steps have been made.
 export fn Book.formation_at(self, count: Int) -> Formation fails CountError {
+  // There's one on each count before the first break, and it's where the steps so far lead.
+  claim succeeds == works_on(count, @length(), @first_break())
+  claim if fails :broken(first) { first.step == @first_break()?.step }
+  claim if succeeds {
+    chains_of(result.groups) == model.after_steps(@cast, model.up_to(@piece.schedule(), count))
+  }
+
   // Everyone in the cast is in exactly one spot or else offstage, and nobody else is anywhere.
   claim if succeeds {
     every dancer: Dancer {
@@ -215,6 +229,14 @@ export fn Book.formation_at(self, count: Int) -> Formation fails CountError {
 
 // Everyone's place and neighbors on a count, once its steps have been made, in the cast's order.
 export fn Book.places_at(self, count: Int) -> List<Place> fails CountError {
+  // These are the places in that count's formation.
+  claim succeeds == works_on(count, @length(), @first_break())
+  claim if fails :broken(first) { first.step == @first_break()?.step }
+  claim if succeeds {
+    result
+      == @dancers().map(dancer => model.place_of(chains_of(@formation_at(count).groups), dancer))
+  }
+
   claim if succeeds { result.map(place => place.dancer) == @dancers() }
   claim if succeeds { holds_are_mutual(result) }
   claim if succeeds {
@@ -236,6 +258,11 @@ export fn Book.cue_sheet(self, dancer: Dancer) -> CueSheet fails CastError {
 export fn Book.cue_sheets(self) -> List<CueSheet> {
   steps = @piece.schedule()
   @cast.dancers.map(dancer => cues.sheet(@cast, steps, dancer))
+}
+
+// Whether a count is in the piece, and comes before its first break.
+spec fn works_on(count: Int, length: Int, first_break: Break?) -> Bool {
+  1 <= count <= length and if first_break is some(first) { count < first.step.timing.count }
 }
 
 fn Book.stage_at(self, count: Int) -> Stage fails CountError {

@@ -3,6 +3,7 @@
 
 import ./cast { Cast, Dancer }
 import ./group { Group, Place, Spot }
+import ./piece { TimedStep }
 import ./stage { Move }
 
 // A line, circle or solo, leader first.
@@ -17,6 +18,26 @@ spec fn line(dancers: [Dancer]) -> Chain { Chain { is_circle: false, dancers } }
 // The index of the dancer's chain, or none if they're offstage.
 pub spec fn chain_with(chains: [Chain], dancer: Dancer) -> Int? {
   chains.find_where(chain => chain.dancers.has(dancer))
+}
+
+// The steps on this count or an earlier one.
+pub spec fn up_to(steps: [TimedStep], count: Int) -> List<TimedStep> {
+  steps.filter(step => step.timing.count <= count)
+}
+
+// Where these steps lead from an empty stage, if those that can't be made are left out.
+pub spec fn after_steps(cast: Cast, steps: [TimedStep]) -> List<Chain> {
+  last = steps.last() else return []
+  before = after_steps(cast, steps[..steps.size - 1])
+  after_move(cast, before, last.action) else before
+}
+
+// The steps that are left out, in order.
+pub spec fn broken_steps(cast: Cast, steps: [TimedStep]) -> List<TimedStep> {
+  last = steps.last() else return []
+  earlier = steps[..steps.size - 1]
+  is_broken = after_move(cast, after_steps(cast, earlier), last.action) is none
+  if is_broken { broken_steps(cast, earlier) + [last] } else { broken_steps(cast, earlier) }
 }
 
 // The stage after a move, or none if the move can't be made.

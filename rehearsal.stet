@@ -1,7 +1,10 @@
 // Runs through a piece's steps with a cast, to see where they lead and which of them break.
 
+part proofs/rehearsal
+
 import ./cast { Cast }
-import ./piece { TimedStep }
+import ./model { after_steps, broken_steps, up_to }
+import ./piece { TimedStep, in_dance_order }
 import ./stage { Obstacle, Stage }
 
 // A step that doesn't work, and why.
@@ -13,18 +16,59 @@ pub Break is Shown {
 
 // Makes a step, or else leaves the stage as it was and says why.
 pub fn attempt(edit stage: Stage, step: TimedStep) -> Break? {
+  spec expected = model.after_move(old stage.cast, (old stage).chains(), step.action)
+
+  claim stage.cast == old stage.cast
+  claim stage.chains() == (expected else (old stage).chains())
+  claim (result is none) == (expected is not none)
+  claim if result is some(broken) { broken.step == step }
+
   stage.perform(step.action) catch obstacle { return Break { step, obstacle } }
   none
 }
 
 // The stage once every step up to and including this count has been made.
 pub fn stage_at(cast: Cast, steps: [TimedStep], count: Int) -> Stage fails Break {
-  claim if succeeds { result.cast == cast }
+  proved require in_dance_order(steps)
+
+  claim if succeeds {
+    result.cast == cast and result.chains() == after_steps(cast, up_to(steps, count))
+  }
+
+  claim succeeds == broken_steps(cast, up_to(steps, count)).is_empty()
+  claim succeeds
+    == (broken_steps(cast, steps).first() is none
+      or count < broken_steps(cast, steps)[0].timing.count)
+  claim if fails first { first.step == broken_steps(cast, steps).first() }
 
   var stage = Stage.new(cast)
-  for step in steps {
+  spec var done = 0
+  for at, step in steps {
+    invariant done == at and stage.cast == cast and stage.chains() == after_steps(cast, steps[..at])
+    invariant broken_steps(cast, steps[..at]).is_empty()
+    invariant every earlier in steps[..at] { earlier.timing.count <= count }
+
     if step.timing.count > count { break }
-    if attempt(edit stage, step) is some(broken) { fail broken }
+    prove steps[..at + 1][..at] == steps[..at]
+    if attempt(edit stage, step) is some(broken) {
+      proof {
+        first_break_stays(cast, steps, at + 1)
+        made = up_to(steps, count).size
+        up_to_is_prefix(steps, count)
+        prove at < made and steps[..made][..at + 1] == steps[..at + 1]
+        first_break_stays(cast, steps[..made], at + 1)
+      }
+
+      fail broken
+    }
+
+    spec done += 1
+  }
+
+  proof {
+    up_to_is_prefix(steps, count)
+    prove up_to(steps, count).size == done
+    later_breaks_are_later_steps(cast, steps, done)
   }
 
   stage
@@ -32,6 +76,15 @@ pub fn stage_at(cast: Cast, steps: [TimedStep], count: Int) -> Stage fails Break
 
 // Every step that breaks, if the dancers leave each of those out and carry on.
 pub fn breaks(cast: Cast, steps: [TimedStep]) -> List<Break> {
-  var stage = Stage.new(cast)
-  steps.filter_map(step => attempt(edit stage, step))
+  claim result.map(broken => broken.step) == broken_steps(cast, steps)
+
+  var stage = Stage.new(cast), found = List<Break>()
+  for at, step in steps {
+    invariant stage.cast == cast and stage.chains() == after_steps(cast, steps[..at])
+    invariant found.map(broken => broken.step) == broken_steps(cast, steps[..at])
+
+    if attempt(edit stage, step) is some(broken) { found.push(broken) }
+  }
+
+  found
 }
