@@ -260,6 +260,21 @@ export fn Book.cue_sheets(self) -> List<CueSheet> {
   @cast.dancers.map(dancer => cues.sheet(@cast, steps, dancer))
 }
 
+// However many more dancers are absent, the others keep their groups and their order, on every
+// count that has a formation both with them and without them.
+pub proof fn absences_keep_order(full: Book, short: Book, count: Int) {
+  require short.phrases() == full.phrases()
+  require every dancer in full.absent() { short.absent().has(dancer) }
+
+  claim if full.formation_at(count) returns before and short.formation_at(count) returns after {
+    after.groups.map(group => group.dancers)
+      == before.groups.map(group => group.dancers.filter(dancer => not short.absent().has(dancer)))
+  } by {
+    prove short.piece == full.piece
+    model.steps_close_up(full.cast, short.cast, model.up_to(full.piece.schedule(), count))
+  }
+}
+
 // Whether a count is in the piece, and comes before its first break.
 spec fn works_on(count: Int, length: Int, first_break: Break?) -> Bool {
   1 <= count <= length and if first_break is some(first) { count < first.step.timing.count }

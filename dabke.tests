@@ -78,6 +78,23 @@ test "an absence breaks only the steps that need that dancer" {
   expect book == sample()
 }
 
+test "the others keep their order through every kind of move, with several dancers absent" {
+  line: List<Dancer> = ["A", "B", "C", "D", "E", "F", "G", "H"]
+  var book = Book.new(line)
+  _ = book.add_phrase(eight_counts("All", [
+    (1, :enter(line)),
+    (2, :split("E")),
+    (3, :join("H", "A")),
+    (4, :circle("E")),
+    (5, :solo("A")),
+    (6, :split("C")),
+    (7, :exit("A")),
+  ]))
+  for dancer in ["G", "B", "F"] { expect verdict(book.mark_absent(dancer)) == "works" }
+  expect List.filled_by(7, at => book.lines_at(at + 1).join(", "))
+    == ["A C D E H", "A C D, E H", "E H A C D", "E H A C D", "E H C D, A", "C D E H, A", "C D E H"]
+}
+
 test "an understudy can take over an absent dancer's part" {
   var book = sample()
   expect verdict(book.mark_absent("Rami")) == "9: Rami is absent"

@@ -1,6 +1,8 @@
 // The dance in plain terms, for claims to compare the library with. None of this is built, and it
 // has to stay apart from the code that it judges, so that one slip can't change both.
 
+part proofs/absence
+
 import ./cast { Cast, Dancer }
 import ./group { Group, Place, Spot }
 import ./piece { TimedStep }
@@ -98,9 +100,9 @@ pub spec fn after_circle(chains: [Chain], leader: Dancer) -> List<Chain>? {
 pub spec fn after_solo(chains: [Chain], dancer: Dancer) -> List<Chain>? {
   index = chain_with(chains, dancer) else return none
   at = chains[index].dancers.find(dancer) else return none
-  others = chains[index].dancers.without(at)
-  if others.size == 0 { return none }
-  rest = Chain { is_circle: chains[index].is_circle and others.size > 1, dancers: others }
+  dancers = chains[index].dancers.without(at)
+  if dancers.size == 0 { return none }
+  rest = Chain { is_circle: chains[index].is_circle and dancers.size > 1, dancers }
   chains.with_item_at(index, rest) + [line([dancer])]
 }
 

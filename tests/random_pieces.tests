@@ -125,16 +125,19 @@ fn lines(book: Book, count: Int) -> List<List<Dancer>> {
   book.formation_at(count).groups.map(line => line.dancers).sorted()
 }
 
-test "as far as a piece works without a dancer, the others keep their lines and order" (seed: Int) {
+test "as far as a piece works without some dancers, the others keep their order" (seed: Int) {
   var rng = random.new(seed)
   full = working_book(edit rng)
   for missing in troupe {
     var short = copy full
-    first = short.mark_absent(missing)
-    end = if first is some(broken) { broken.step.timing.count - 1 } else { full.length() }
-    for count in 1..=end {
-      others = lines(full, count).map(line => line.filter(dancer => dancer != missing))
-      expect lines(short, count) == others.filter(line => not line.is_empty()).sorted()
+    for absentee in [missing, anyone(edit rng), anyone(edit rng)] {
+      first = short.mark_absent(absentee)
+      end = if first is some(broken) { broken.step.timing.count - 1 } else { full.length() }
+      for count in 1..=end {
+        others =
+          lines(full, count).map(line => line.filter(dancer => not short.absent().has(dancer)))
+        expect lines(short, count) == others.filter(line => not line.is_empty()).sorted()
+      }
     }
   }
 }
