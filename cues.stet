@@ -1,9 +1,12 @@
 // Personal cue sheets: the piece as one dancer needs to know it.
 
+part proofs/cues
+
 import ./cast { Cast, Dancer }
 import ./group { Place }
-import ./piece { TimedStep, Timing }
-import ./rehearsal { Break }
+import ./model { after_steps, broken_steps, moves_for, position_of, position_on, up_to }
+import ./piece { TimedStep, Timing, in_dance_order }
+import ./rehearsal { Break, is_before }
 import ./stage { Move, Stage }
 
 // A count on which a step changes a dancer's place.
@@ -44,13 +47,93 @@ pub CueSheet is Shown {
   }
 }
 
+// Where a dancer is on a count, going only by their cues.
+pub spec fn follow(cues: [Cue], dancer: Dancer, count: Int) -> Place {
+  latest(cues, count)?.place else Place { dancer, role: :offstage, right: none, left: none }
+}
+
+spec fn latest(cues: [Cue], count: Int) -> Cue? {
+  last = cues.last() else return none
+  if last.timing.count <= count { last } else { latest(cues[..cues.size - 1], count) }
+}
+
+// Whether this is the dancer's sheet for these steps: it stops at the first break, and is right on
+// every count before that.
+pub spec fn CueSheet.is_for(self, cast: Cast, steps: [TimedStep], dancer: Dancer) -> Bool {
+  @dancer == dancer
+    and @stops_at?.step == broken_steps(cast, steps).first()
+    and are_in_order(@cues, steps)
+    and (every cue in @cues { is_before(cue.timing.count, @stops_at) })
+    and every count: Int {
+      if is_before(count, @stops_at) { are_right_on(@cues, cast, steps, dancer, count) }
+    }
+}
+
+// Each cue has a move and the timing of a step, and comes on a later count than the one before.
+spec fn are_in_order(cues: [Cue], steps: [TimedStep]) -> Bool {
+  (every cue in cues {
+    cue.actions.size > 0 and any step in steps { step.timing == cue.timing }
+  }) and every at in 1..cues.size { cues[at - 1].timing.count < cues[at].timing.count }
+}
+
+// The cues put the dancer in place on this count, and list just its moves that change their place.
+spec fn are_right_on(
+  cues: [Cue],
+  cast: Cast,
+  steps: [TimedStep],
+  dancer: Dancer,
+  count: Int,
+) -> Bool {
+  listed: List<Move> = if latest(cues, count) is some(cue) and cue.timing.count == count {
+    cue.actions
+  } else {
+    []
+  }
+
+  position_of(follow(cues, dancer, count))
+      == position_on(after_steps(cast, up_to(steps, count)), dancer)
+    and listed == moves_for(cast, steps, dancer, count)
+}
+
 pub fn sheet(cast: Cast, steps: [TimedStep], dancer: Dancer) -> CueSheet {
+  proved require in_dance_order(steps)
+
+  claim result.is_for(cast, steps, dancer)
+
   var stage = Stage.new(cast), cues = List<Cue>()
   var place = stage.place(dancer)
-  for together in steps.chunks_by(step => step.timing.count) {
+  spec var done = 0
+  for run, together in steps.chunks_by(step => step.timing.count) {
+    invariant 0 <= done <= steps.size and by_count(steps)[run..] == by_count(steps[done..])
+    invariant done == 0
+      or done == steps.size
+      or steps[done - 1].timing.count < steps[done].timing.count
+    invariant rehearsal.has_danced(stage, cast, steps[..done])
+      and position_of(place) == position_on(stage.chains(), dancer)
+    invariant cover(cues, cast, steps[..done], dancer)
+
+    proof {
+      next_count(steps, done)
+      prove together == steps[done..done + together.size]
+      nothing_moves_later(cast, steps[..done], dancer, steps[done].timing.count)
+    }
+
+    spec start = place
+    spec earlier = cues
     var actions = List<Move>()
-    for step in together {
+    for at, step in together {
+      invariant rehearsal.has_danced(stage, cast, steps[..done + at])
+        and position_of(place) == position_on(stage.chains(), dancer)
+      invariant actions == moves_for(cast, steps[..done + at], dancer, steps[done].timing.count)
+      invariant if actions.is_empty() { place == start }
+
+      prove step == steps[done + at] and steps[..done + at + 1][..done + at] == steps[..done + at]
       if rehearsal.attempt(edit stage, step) is some(first) {
+        proof {
+          rehearsal.first_break_stays(cast, steps, done + at + 1)
+          sheet_stops(cues, cast, steps, dancer, done)
+        }
+
         return CueSheet { dancer, cues, stops_at: first }
       }
 
@@ -62,7 +145,12 @@ pub fn sheet(cast: Cast, steps: [TimedStep], dancer: Dancer) -> CueSheet {
     if not actions.is_empty() {
       cues.push(Cue { timing: together[0].timing, actions, place })
     }
+
+    prove steps[..done + together.size][..done] == steps[..done]
+    proof count_is_covered(earlier, cues, cast, steps[..done + together.size], dancer, done)
+    spec done += together.size
   }
 
+  prove done == steps.size
   CueSheet { dancer, cues, stops_at: none }
 }

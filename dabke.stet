@@ -8,7 +8,7 @@ import ./cues { CueSheet }
 import ./group { Place }
 import ./model { chains_of }
 import ./piece { Phrase, Piece, PieceError }
-import ./rehearsal { Break }
+import ./rehearsal { Break, is_before }
 import ./stage { Formation, Stage, appearances, holds_are_mutual }
 
 // A piece and its cast. Formations are worked out whenever they're asked for, so none goes stale.
@@ -206,7 +206,7 @@ export fn Book.breaks(self) -> List<Break> {
 // The lines, circles and solos on a count, once its steps have been made.
 export fn Book.formation_at(self, count: Int) -> Formation fails CountError {
   // There's one on each count before the first break, and it's where the steps so far lead.
-  claim succeeds == works_on(count, @length(), @first_break())
+  claim succeeds == (1 <= count <= @length() and is_before(count, @first_break()))
   claim if fails :broken(first) { first.step == @first_break()?.step }
   claim if succeeds {
     chains_of(result.groups) == model.after_steps(@cast, model.up_to(@piece.schedule(), count))
@@ -230,11 +230,11 @@ export fn Book.formation_at(self, count: Int) -> Formation fails CountError {
 // Everyone's place and neighbors on a count, once its steps have been made, in the cast's order.
 export fn Book.places_at(self, count: Int) -> List<Place> fails CountError {
   // These are the places in that count's formation.
-  claim succeeds == works_on(count, @length(), @first_break())
+  claim succeeds == (1 <= count <= @length() and is_before(count, @first_break()))
   claim if fails :broken(first) { first.step == @first_break()?.step }
   claim if succeeds {
-    result
-      == @dancers().map(dancer => model.place_of(chains_of(@formation_at(count).groups), dancer))
+    result.map(place => model.position_of(place))
+      == @dancers().map(dancer => model.position_on(chains_of(@formation_at(count).groups), dancer))
   }
 
   claim if succeeds { result.map(place => place.dancer) == @dancers() }
@@ -250,14 +250,33 @@ export fn Book.places_at(self, count: Int) -> List<Place> fails CountError {
 
 // One dancer's cues, as far as the piece works.
 export fn Book.cue_sheet(self, dancer: Dancer) -> CueSheet fails CastError {
+  claim succeeds == @dancers().has(dancer)
+  claim if succeeds { result.is_for(@cast, @piece.schedule(), dancer) }
+
   @cast.check_has(dancer)
   cues.sheet(@cast, @piece.schedule(), dancer)
 }
 
 // Everyone's cues, in the cast's order.
 export fn Book.cue_sheets(self) -> List<CueSheet> {
+  claim result.size == @dancers().size
+  claim every at, sheet in result { sheet.is_for(@cast, @piece.schedule(), @dancers()[at]) }
+
   steps = @piece.schedule()
   @cast.dancers.map(dancer => cues.sheet(@cast, steps, dancer))
+}
+
+// If I follow my cue sheet, I'm where the book says I am on every count that has a formation.
+pub proof fn cues_lead_to_places(book: Book, count: Int) {
+  claim if book.places_at(count) returns places {
+    every place in places {
+      cues.follow(book.cue_sheet(place.dancer).cues, place.dancer, count) == place
+    }
+  }
+
+  claim if book.places_at(count) returns places {
+    book.cue_sheets().map(sheet => cues.follow(sheet.cues, sheet.dancer, count)) == places
+  }
 }
 
 // However many more dancers are absent, the others keep their groups and their order, on every
@@ -273,11 +292,6 @@ pub proof fn absences_keep_order(full: Book, short: Book, count: Int) {
     prove short.piece == full.piece
     model.steps_close_up(full.cast, short.cast, model.up_to(full.piece.schedule(), count))
   }
-}
-
-// Whether a count is in the piece, and comes before its first break.
-spec fn works_on(count: Int, length: Int, first_break: Break?) -> Bool {
-  1 <= count <= length and if first_break is some(first) { count < first.step.timing.count }
 }
 
 fn Book.stage_at(self, count: Int) -> Stage fails CountError {

@@ -167,6 +167,14 @@ test "steps on the same count make one cue" {
   expect cues[0].actions == [:enter(["Nour"]), :join("Omar", "Nour")]
 }
 
+test "moves that undo each other on one count are still cued" {
+  var book = sample()
+  _ = book.add_phrase(eight_counts("Breath", [(1, :split("Rami")), (1, :circle("Rami"))]))
+  cues = book.cue_sheet("Layla").cues
+  expect cues.size == 4 and cues[3].place == cues[2].place
+  expect cues[3].actions == [:split("Rami"), :circle("Rami")]
+}
+
 test "a sheet gives no cue for a count that only half works" {
   var book = sample()
   _ = book.add_phrase(eight_counts("Guest", [(1, :enter(["Nour"])), (1, :circle("Nour"))]))

@@ -4,7 +4,7 @@
 part proofs/absence
 
 import ./cast { Cast, Dancer }
-import ./group { Group, Place, Spot }
+import ./group { Group, Place }
 import ./piece { TimedStep }
 import ./stage { Move }
 
@@ -40,6 +40,16 @@ pub spec fn broken_steps(cast: Cast, steps: [TimedStep]) -> List<TimedStep> {
   earlier = steps[..steps.size - 1]
   is_broken = after_move(cast, after_steps(cast, earlier), last.action) is none
   if is_broken { broken_steps(cast, earlier) + [last] } else { broken_steps(cast, earlier) }
+}
+
+// The moves on this count that change a dancer's place, in order.
+pub spec fn moves_for(cast: Cast, steps: [TimedStep], dancer: Dancer, count: Int) -> List<Move> {
+  last = steps.last() else return []
+  earlier = steps[..steps.size - 1]
+  moves = moves_for(cast, earlier, dancer, count)
+  is_moved =
+    position_on(after_steps(cast, steps), dancer) != position_on(after_steps(cast, earlier), dancer)
+  if last.timing.count == count and is_moved { moves + [last.action] } else { moves }
 }
 
 // The stage after a move, or none if the move can't be made.
@@ -106,25 +116,47 @@ pub spec fn after_solo(chains: [Chain], dancer: Dancer) -> List<Chain>? {
   chains.with_item_at(index, rest) + [line([dancer])]
 }
 
-// A dancer's place on this stage.
-pub spec fn place_of(chains: [Chain], dancer: Dancer) -> Place {
-  offstage = Place { dancer, role: :offstage, right: none, left: none }
-  index = chain_with(chains, dancer) else return offstage
-  dancers = chains[index].dancers
-  at = dancers.find(dancer) else return offstage
-  if dancers.size == 1 { return Place { ..offstage, role: :solo } }
+// A Place, as a proof can hold it.
+pub spec data Position {
+  dancer: Dancer,
+  part: Part = :offstage,
+  right: Dancer? = none,
+  left: Dancer? = none,
+}
 
-  // No real list reaches this limit, which only lets the number fit in a Size.
-  spot = Spot { leader: dancers[0], number: min(at + 1, 1 << 56) }
+pub spec type Part =
+  | offstage
+  | solo
+  | in_line(leader: Dancer, number: Int)
+  | in_circle(leader: Dancer, number: Int)
+
+pub spec fn position_of(place: Place) -> Position {
+  part: Part = match place.role {
+    :offstage => :offstage
+    :solo => :solo
+    :in_line(spot) => :in_line(spot.leader, spot.number)
+    :in_circle(spot) => :in_circle(spot.leader, spot.number)
+  }
+
+  Position { dancer: place.dancer, part, right: place.right, left: place.left }
+}
+
+// Where a dancer is on this stage.
+pub spec fn position_on(chains: [Chain], dancer: Dancer) -> Position {
+  index = chain_with(chains, dancer) else return Position { dancer }
+  dancers = chains[index].dancers
+  at = dancers.find(dancer) else return Position { dancer }
+  if dancers.size == 1 { return Position { dancer, part: :solo } }
+
   (right, left) = (dancers.get(at - 1), dancers.get(at + 1))
   if chains[index].is_circle {
-    Place {
+    Position {
       dancer,
-      role: :in_circle(spot),
+      part: :in_circle(dancers[0], at + 1),
       right: right else dancers.last(),
       left: left else dancers.first(),
     }
   } else {
-    Place { dancer, role: :in_line(spot), right, left }
+    Position { dancer, part: :in_line(dancers[0], at + 1), right, left }
   }
 }

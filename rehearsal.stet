@@ -14,6 +14,18 @@ pub Break is Shown {
   fn text(self) -> Text { "{@step.timing}: {@step.action}, but {@obstacle}" }
 }
 
+// Whether a count comes before this break, if there is one.
+pub spec fn is_before(count: Int, first_break: Break?) -> Bool {
+  if first_break is some(first) { count < first.step.timing.count } else { true }
+}
+
+// Whether all of these steps worked, and led to this stage.
+pub spec fn has_danced(stage: Stage, cast: Cast, steps: [TimedStep]) -> Bool {
+  stage.cast == cast
+    and stage.chains() == after_steps(cast, steps)
+    and broken_steps(cast, steps).is_empty()
+}
+
 // Makes a step, or else leaves the stage as it was and says why.
 pub fn attempt(edit stage: Stage, step: TimedStep) -> Break? {
   spec expected = model.after_move(old stage.cast, (old stage).chains(), step.action)
@@ -31,11 +43,7 @@ pub fn attempt(edit stage: Stage, step: TimedStep) -> Break? {
 pub fn stage_at(cast: Cast, steps: [TimedStep], count: Int) -> Stage fails Break {
   proved require in_dance_order(steps)
 
-  claim if succeeds {
-    result.cast == cast and result.chains() == after_steps(cast, up_to(steps, count))
-  }
-
-  claim succeeds == broken_steps(cast, up_to(steps, count)).is_empty()
+  claim if succeeds { has_danced(result, cast, up_to(steps, count)) }
   claim succeeds
     == (broken_steps(cast, steps).first() is none
       or count < broken_steps(cast, steps)[0].timing.count)
@@ -44,8 +52,7 @@ pub fn stage_at(cast: Cast, steps: [TimedStep], count: Int) -> Stage fails Break
   var stage = Stage.new(cast)
   spec var done = 0
   for at, step in steps {
-    invariant done == at and stage.cast == cast and stage.chains() == after_steps(cast, steps[..at])
-    invariant broken_steps(cast, steps[..at]).is_empty()
+    invariant done == at and has_danced(stage, cast, steps[..at])
     invariant every earlier in steps[..at] { earlier.timing.count <= count }
 
     if step.timing.count > count { break }

@@ -123,7 +123,8 @@ pub fn Stage.formation(self) -> Formation {
 
 // Everyone's place, in the cast's order.
 pub fn Stage.places(self) -> List<Place> {
-  claim result == @cast.dancers.map(dancer => model.place_of(@chains(), dancer))
+  claim result.map(place => model.position_of(place))
+    == @cast.dancers.map(dancer => model.position_on(@chains(), dancer))
   claim result.map(place => place.dancer) == @cast.dancers
   claim holds_are_mutual(result)
 
@@ -174,7 +175,7 @@ spec fn are_together(groups: [Group], one: Dancer, other: Dancer) -> Bool {
 }
 
 pub fn Stage.place(self, dancer: Dancer) -> Place {
-  claim result == model.place_of(@chains(), dancer)
+  claim model.position_of(result) == model.position_on(@chains(), dancer)
   claim result.dancer == dancer
   claim (result.role == :offstage) == (appearances(@groups, dancer) == 0)
   claim every other: Dancer { (result.left == other) == holds(@groups, dancer, other) }
