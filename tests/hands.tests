@@ -2,7 +2,7 @@
 
 import /cast { Dancer }
 import /group { Place, Role, Spot }
-import /stage { Move }
+import /stage { Move, Obstacle }
 
 pub data Hands {
   cast: List<Dancer>,
@@ -101,4 +101,39 @@ pub fn Hands.perform(edit self, move: Move) -> Bool {
   }
 
   true
+}
+
+// Whether this reason for refusing a move is true, and is about a dancer whom the move names.
+pub fn Hands.is_stopped_by(self, move: Move, obstacle: Obstacle) -> Bool {
+  named: List<Dancer> = match move {
+    :enter(dancers) => dancers
+    :join(tail, leader) => [tail, leader]
+    :exit(dancer) | :split(dancer) | :circle(dancer) | :solo(dancer) => [dancer]
+  }
+
+  is_entrance = move is :enter(_)
+  match obstacle {
+    :not_in_cast(dancer) => named.has(dancer) and not @cast.has(dancer)
+    :absent(dancer) => not is_entrance and named.has(dancer) and @absent.has(dancer)
+    :offstage(dancer) => not is_entrance
+      and named.has(dancer)
+      and @cast.has(dancer)
+      and not @absent.has(dancer)
+      and not @on_stage.has(dancer)
+    :enters_twice(dancer) => is_entrance
+      and not @absent.has(dancer)
+      and named.count(other => other == dancer) + Int(@on_stage.has(dancer)) > 1
+    :nobody_enters => is_entrance and named.all(dancer => @absent.has(dancer))
+    :left_hand_taken(dancer, holding) =>
+      move is :join(tail, _) and tail == dancer and @left(dancer) == holding
+    :right_hand_taken(dancer, holding) => (move is :join(_, _) or move is :circle(_))
+      and named.last() == dancer
+      and @right(dancer) == holding
+    :same_line(tail, leader) =>
+      move == :join(tail, leader) and @left(tail) is none and @spot(tail).leader == leader
+    :nobody_ahead(dancer) =>
+      move == :split(dancer) and @on_stage.has(dancer) and @right(dancer) is none
+    :alone(dancer) =>
+      (move == :circle(dancer) or move == :solo(dancer)) and @place(dancer).role == :solo
+  }
 }

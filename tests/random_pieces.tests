@@ -6,6 +6,7 @@ import /cues { CueSheet }
 import /dabke { Book }
 import /group { Place }
 import /piece { Phrase, Step, TimedStep, Timing }
+import /rehearsal { Break }
 import /stage { Move }
 import ./hands { Hands }
 
@@ -43,21 +44,35 @@ fn working_book(edit rng: random.Rng) -> Book {
   book
 }
 
-type Edit = absence | swap_parts | move_phrase | repeat_phrase | shuffle_steps | add_step
+type Edit =
+  | absence
+  | leave_or_rejoin
+  | swap_parts
+  | move_phrase
+  | repeat_phrase
+  | remove_phrase
+  | shuffle_steps
+  | add_step
 
 // Returns the step that the edit reports as the first to break.
-fn apply(edit book: Book, change: Edit, edit rng: random.Rng) -> TimedStep? {
-  phrases = book.phrases()
+fn apply(edit book: Book, change: Edit, edit rng: random.Rng) -> Break? {
+  (dancers, phrases) = (book.dancers(), book.phrases())
   (at, to) = (rng.below(phrases.size), rng.below(phrases.size))
   var phrase = copy phrases[at]
-  first = match change {
+  match change {
     :absence => {
-      dancer = anyone(edit rng)
+      dancer = dancers[rng.below(dancers.size)]
       if book.absent().has(dancer) { book.mark_present(dancer) } else { book.mark_absent(dancer) }
     }
-    :swap_parts => book.swap_parts(anyone(edit rng), anyone(edit rng))
+    :leave_or_rejoin => {
+      dancer = anyone(edit rng)
+      if dancers.has(dancer) { book.remove_dancer(dancer) } else { book.add_dancer(dancer) }
+    }
+    :swap_parts =>
+      book.swap_parts(dancers[rng.below(dancers.size)], dancers[rng.below(dancers.size)])
     :move_phrase => book.move_phrase(at, to)
     :repeat_phrase => book.insert_phrase(to, phrase)
+    :remove_phrase => book.remove_phrase(at)
     :shuffle_steps => {
       rng.shuffle(edit phrase.steps)
       book.replace_phrase(at, phrase)
@@ -67,40 +82,43 @@ fn apply(edit book: Book, change: Edit, edit rng: random.Rng) -> TimedStep? {
       book.replace_phrase(at, phrase)
     }
   }
-
-  first?.step
 }
 
 // Dances the book in the model, a count at a time, and returns the steps that the model can't make.
 fn compare_with_model(book: Book) -> List<TimedStep> {
-  var model = Hands { cast: troupe, absent: book.absent() }, broken = List<TimedStep>(), count = 0
-  sheets = book.cue_sheets()
+  (dancers, sheets, breaks) = (book.dancers(), book.cue_sheets(), book.breaks())
+  var model = Hands { cast: dancers, absent: book.absent() }, broken = List<TimedStep>(), count = 0
   for at, phrase in book.phrases() {
     for phrase_count in 1..=phrase.length {
       count += 1
       timing = Timing { count, phrase: at, phrase_name: phrase.name, phrase_count }
       for index, step in phrase.steps {
         if step.count == phrase_count and not model.perform(step.action) {
+          expect model.is_stopped_by(step.action, breaks[broken.size].obstacle)
           broken.push(TimedStep { timing, index, action: step.action })
         }
       }
 
       if broken.is_empty() {
-        places = troupe.map(dancer => model.place(dancer))
+        places = dancers.map(dancer => model.place(dancer))
         expect book.places_at(count) == places
         expect sheets.map(sheet => follow(sheet, count)) == places
-        for line in book.formation_at(count).groups {
+        formation = book.formation_at(count)
+        expect formation.offstage == dancers.filter(dancer => not model.on_stage.has(dancer))
+        for line in formation.groups {
           for number, dancer in line.dancers { expect line.place(number) == model.place(dancer) }
         }
       } else {
-        expect book.places_at(count) fails :broken(_)
+        expect book.places_at(count) fails :broken(first) and first == breaks[0]
+        expect book.formation_at(count) fails :broken(first) and first == breaks[0]
         expect sheets.all(sheet => sheet.cues.all(cue => cue.timing.count < count))
       }
     }
   }
 
-  expect book.breaks().map(found => found.step) == broken
-  expect sheets.all(sheet => sheet.stops_at?.step == broken.first())
+  expect breaks.map(found => found.step) == broken
+  expect book.first_break() == breaks.first()
+  expect sheets.all(sheet => sheet.stops_at == breaks.first())
   broken
 }
 
@@ -117,7 +135,7 @@ test "places, cue sheets and breaks agree with the model after each edit" (seed:
   for _ in 0..3 {
     change = Edit.all[rng.below(Edit.all.size)]
     first = apply(edit book, change, edit rng)
-    expect first == compare_with_model(book).first()
+    expect first?.step == compare_with_model(book).first()
   }
 }
 
