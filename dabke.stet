@@ -289,7 +289,6 @@ pub proof fn absences_keep_order(full: Book, short: Book, count: Int) {
     after.groups.map(group => group.dancers)
       == before.groups.map(group => group.dancers.filter(dancer => not short.absent().has(dancer)))
   } by {
-    prove short.piece == full.piece
     model.steps_close_up(full.cast, short.cast, model.up_to(full.piece.schedule(), count))
   }
 }

@@ -209,24 +209,11 @@ pub fn Piece.schedule(self) -> List<TimedStep> {
       every index in 0..@phrases[done].steps.size { lists_step(steps, done, index) }
     }
 
-    invariant ties_are_as_listed(steps)
-
-    prove start + phrase.length == @phrases[..at + 1].sum(earlier => earlier.length)
-    prove 0 <= start and start + phrase.length <= Int.max_value()
     for index, step in phrase.steps {
-      invariant every timed in steps {
-        @has_step(timed) and 1 <= timed.timing.count <= start + phrase.length
-      }
-
       invariant every timed in steps {
         timed.timing.count <= start or (timed.timing.phrase == at and timed.index < index)
       }
 
-      invariant every done in 0..at {
-        every listed in 0..@phrases[done].steps.size { lists_step(steps, done, listed) }
-      }
-
-      invariant every listed in 0..index { lists_step(steps, at, listed) }
       invariant ties_are_as_listed(steps)
 
       timing = Timing {

@@ -53,19 +53,10 @@ pub fn stage_at(cast: Cast, steps: [TimedStep], count: Int) -> Stage fails Break
   spec var done = 0
   for at, step in steps {
     invariant done == at and has_danced(stage, cast, steps[..at])
-    invariant every earlier in steps[..at] { earlier.timing.count <= count }
 
     if step.timing.count > count { break }
-    prove steps[..at + 1][..at] == steps[..at]
     if attempt(edit stage, step) is some(broken) {
-      proof {
-        first_break_stays(cast, steps, at + 1)
-        made = up_to(steps, count).size
-        up_to_is_prefix(steps, count)
-        prove at < made and steps[..made][..at + 1] == steps[..at + 1]
-        first_break_stays(cast, steps[..made], at + 1)
-      }
-
+      proof first_break_stays(cast, steps, at + 1)
       fail broken
     }
 
@@ -74,7 +65,6 @@ pub fn stage_at(cast: Cast, steps: [TimedStep], count: Int) -> Stage fails Break
 
   proof {
     up_to_is_prefix(steps, count)
-    prove up_to(steps, count).size == done
     later_breaks_are_later_steps(cast, steps, done)
   }
 
@@ -88,6 +78,8 @@ pub fn breaks(cast: Cast, steps: [TimedStep]) -> List<Break> {
   var stage = Stage.new(cast), found = List<Break>()
   for at, step in steps {
     invariant stage.cast == cast and stage.chains() == after_steps(cast, steps[..at])
+
+    // The breaks so far are the model's.
     invariant found.map(broken => broken.step) == broken_steps(cast, steps[..at])
 
     if attempt(edit stage, step) is some(broken) { found.push(broken) }

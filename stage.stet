@@ -135,10 +135,6 @@ pub fn Stage.places(self) -> List<Place> {
   }
 
   places = @cast.dancers.map(dancer => @place(dancer))
-  prove every ahead: Dancer, behind: Dancer {
-    if holds(@groups, ahead, behind) { @cast.dancers.has(ahead) and @cast.dancers.has(behind) }
-  }
-
   prove every at, dancer in @cast.dancers { places[at].dancer == dancer }
   prove every place in places {
     if place.left is some(other) {
@@ -422,10 +418,4 @@ proof fn nobody_is_shared(groups: [Group], index: Int) {
 
   dancers = groups[index].dancers
   prove every dancer in dancers { dancers.count_of(dancer) <= appearances(groups, dancer) }
-  prove every other, group in groups {
-    every dancer in group.dancers {
-      other == index
-        or group.dancers.count_of(dancer) + dancers.count_of(dancer) <= appearances(groups, dancer)
-    }
-  }
 }

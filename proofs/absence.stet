@@ -13,11 +13,11 @@ pub proof fn steps_close_up(full: Cast, short: Cast, steps: [TimedStep]) {
     earlier = steps[..steps.size - 1]
     steps_close_up(full, short, earlier)
     (many, few) = (after_steps(full, earlier), after_steps(short, earlier))
+
+    // An exit or a circle moves nobody within a chain, so it needs no lemma.
     if last.action is :enter(dancers) { entrance_closes_up(full, short, many, few, dancers) }
-    if last.action is :exit(dancer) { exit_closes_up(many, few, short.absent, dancer) }
     if last.action is :split(dancer) { split_closes_up(many, few, short.absent, dancer) }
     if last.action is :join(tail, leader) { join_closes_up(many, few, short.absent, tail, leader) }
-    if last.action is :circle(leader) { circle_closes_up(many, few, short.absent, leader) }
     if last.action is :solo(dancer) { solo_closes_up(many, few, short.absent, dancer) }
   }
 }
@@ -58,20 +58,11 @@ proof fn entrance_closes_up(
   prove others(others(dancers, full.absent), short.absent) == others(dancers, short.absent)
 }
 
-proof fn exit_closes_up(many: [Chain], few: [Chain], absent: [Dancer], dancer: Dancer) {
-  require is_closed_up(few, many, absent)
-
-  claim stays_closed_up(after_exit(few, dancer), after_exit(many, dancer), absent)
-
-  same_chain(many, few, absent, dancer)
-}
-
 proof fn split_closes_up(many: [Chain], few: [Chain], absent: [Dancer], dancer: Dancer) {
   require is_closed_up(few, many, absent)
 
   claim stays_closed_up(after_split(few, dancer), after_split(many, dancer), absent)
 
-  same_chain(many, few, absent, dancer)
   if chain_with(few, dancer) is some(index) { same_sides(many[index].dancers, absent, dancer) }
 }
 
@@ -87,15 +78,6 @@ proof fn join_closes_up(
   claim stays_closed_up(after_join(few, tail, leader), after_join(many, tail, leader), absent)
 
   same_chain(many, few, absent, tail)
-  same_chain(many, few, absent, leader)
-}
-
-proof fn circle_closes_up(many: [Chain], few: [Chain], absent: [Dancer], leader: Dancer) {
-  require is_closed_up(few, many, absent)
-
-  claim stays_closed_up(after_circle(few, leader), after_circle(many, leader), absent)
-
-  same_chain(many, few, absent, leader)
 }
 
 proof fn solo_closes_up(many: [Chain], few: [Chain], absent: [Dancer], dancer: Dancer) {
@@ -103,7 +85,6 @@ proof fn solo_closes_up(many: [Chain], few: [Chain], absent: [Dancer], dancer: D
 
   claim stays_closed_up(after_solo(few, dancer), after_solo(many, dancer), absent)
 
-  same_chain(many, few, absent, dancer)
   if chain_with(few, dancer) is some(index) { same_sides(many[index].dancers, absent, dancer) }
 }
 
@@ -130,11 +111,8 @@ proof fn same_sides(dancers: [Dancer], absent: [Dancer], dancer: Dancer) {
 
   if dancers.find(dancer) is some(at) {
     (ahead, behind) = (others(dancers[..at], absent), others(dancers[at + 1..], absent))
-    prove dancers == dancers[..at] + [dancer] + dancers[at + 1..]
     prove present == ahead + [dancer] + behind
     prove not ahead.has(dancer)
     prove present.find(dancer) == ahead.size
-    prove dancers[at..] == [dancer] + dancers[at + 1..]
-    prove dancers.without(at) == dancers[..at] + dancers[at + 1..]
   }
 }

@@ -16,9 +16,6 @@ proof fn next_count(steps: [TimedStep], done: Int) {
   claim runs[0] == steps[done..end] and runs[1..] == by_count(steps[end..])
   claim every at in done..end { steps[at].timing.count == steps[done].timing.count }
   claim end == steps.size or steps[end - 1].timing.count < steps[end].timing.count
-
-  unfold steps[done..].chunks_by(step => step.timing.count)
-  prove steps[done..][runs[0].size..] == steps[end..]
 }
 
 // Whether these cues are right on every count, in a piece of just these steps.
@@ -40,7 +37,6 @@ proof fn later_steps_are_ignored(
   claim moves_for(cast, steps, dancer, count) == moves_for(cast, steps[..done], dancer, count)
 
   if done < steps.size {
-    prove steps[..steps.size - 1][..done] == steps[..done]
     later_steps_are_ignored(cast, steps[..steps.size - 1], dancer, done, count)
   }
 }
@@ -83,9 +79,7 @@ proof fn count_is_covered(
   claim cover(cues, cast, steps, dancer)
 
   prove every cue in earlier { cue.timing.count < timing.count }
-  prove are_in_order(cues, steps)
   prove every count: Int { are_right_on(cues, cast, steps, dancer, count) } by {
-    prove are_right_on(earlier, cast, steps[..done], dancer, count)
     if count < timing.count {
       later_steps_are_ignored(cast, steps, dancer, done, count)
       prove latest(cues, count) == latest(earlier, count)
@@ -107,7 +101,6 @@ proof fn sheet_stops(cues: [Cue], cast: Cast, steps: [TimedStep], dancer: Dancer
   claim every count: Int {
     if count < steps[done].timing.count { are_right_on(cues, cast, steps, dancer, count) }
   } by {
-    prove are_right_on(cues, cast, steps[..done], dancer, count)
     if count < steps[done].timing.count {
       later_steps_are_ignored(cast, steps, dancer, done, count)
     }

@@ -11,10 +11,8 @@ pub proof fn up_to_is_prefix(steps: [TimedStep], count: Int) {
   claim every at, step in steps { (at < made) == (step.timing.count <= count) }
 
   made_steps = steps.find_where(step => step.timing.count > count) else steps.size
-  prove steps == steps[..made_steps] + steps[made_steps..]
   filter_all(steps[..made_steps], step => step.timing.count <= count)
   filter_none(steps[made_steps..], step => step.timing.count <= count)
-  filter_join(steps[..made_steps], steps[made_steps..], step => step.timing.count <= count)
 }
 
 // Once a step has broken, later steps don't change which was the first.
