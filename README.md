@@ -81,22 +81,55 @@ Each edit or look at a count runs through the piece afresh. With 200 dancers and
 takes about 4 ms, and all 200 cue sheets take about a second and 300 MB.
 
 ## What's proved
-- In every answer of `places_at`, each dancer of the cast has one place, each hand holds at most one
-  other, and every hold is mutual.
-- In every answer of `formation_at`, each dancer of the cast is in exactly one line, circle or solo,
-  or else offstage.
+Several of these compare the library with model.stet, a plain statement of the moves above that only
+claims use. They'd share a mistake in it, so each move's effect on the holds is claimed separately,
+and the tests use a second model that knows only hands.
+
+**Formations**
+- A count of the piece has a formation exactly when it comes before the first break. That formation
+  is where the steps so far lead in the model, and `places_at` gives each dancer's place in it.
+- Each dancer of the cast is in exactly one line, circle or solo, or else offstage.
+- Each hand holds at most one other, and every hold is mutual.
+
+**Moves**
+- Each move is made exactly when the model allows it, and nobody comes on or goes off except by an
+  entrance or an exit.
 - A join is made exactly when it names free ends of two different groups. It adds that one hold, and
-  nobody lets go.
+  nobody lets go. Nor does anyone when a circle closes, which adds the hold from tail to leader.
+- A split drops one hold, that of the dancer's right hand. A solo frees both of the dancer's hands,
+  and links their neighbors if they had two. An exit takes off just the dancer's group. No other
+  hold changes.
+
+**Breaks**
+- Every written step is danced once, in order of count and then as listed.
+- `first_break`, and each edit, returns the first of them that can't be made, or none if all can.
+  `breaks` gives all that can't, if each is left out.
+
+**Absences**
 - An absent dancer is never on stage, and the others in an entrance come on in the order written.
-- An edit that's refused changes nothing.
-- No index or count in the library's own code goes out of range.
+- However many are absent, `formation_at` gives the others the same groups, in the same order, as it
+  would with them there. That covers each count that has a formation both ways.
+
+**Cue sheets**
+- A dancer who follows their sheet is where `places_at` says, on every count that has a formation.
+- Cues are in order, at most one to a count, and list exactly the moves that change that dancer's
+  place. A sheet names the first broken step, and has no cue from that count on.
+
+**Edits**
+- An edit is refused only for a blank, repeated or unknown name, an index that isn't there, a phrase
+  with no counts or a step outside them, or more counts than 64 bits can number. It then changes
+  nothing.
+- Otherwise it makes just the change that was asked for. One dancer's absence, return or removal
+  leaves everyone else's as it was.
+
+No index or count in the library's own code goes out of range. The proofs take Stet's own library,
+such as its sort, as given, and end where an answer is handed to Rust.
 
 ## What's only tested
-These are tested by examples, and on random pieces, mostly against a model that knows only hands:
-- Which steps have been made by a count, which ones break, and that no formation is given past one.
-- What splits, circles, solos and exits do, and when they and entrances are allowed.
-- That `places_at` and `formation_at` agree, and that a dancer who follows their cues is in place.
-- That the others still keep their order in the formations after an entrance, when one is absent.
-- That each edit makes the change that was asked for.
-
-The reasons that are given for a break, all wording, and the Rust caller are tested by examples.
+- **The reason for a break.** Which step breaks is proved. That its `obstacle` is true, and the same
+  from every call, is tested by examples and on random pieces.
+- **The order of `offstage`,** in the same ways, and the order of `absent` after `mark_absent`, by
+  examples.
+- **Which error a refusal gives,** all wording, and the Rust caller, by examples.
+- **A large piece.** One of 200 dancers and 2,000 steps is run through the crate. Its time and
+  memory are only measured by hand.
