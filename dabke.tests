@@ -111,6 +111,14 @@ test "a step that names someone outside the cast breaks until they join it" {
   expect verdict(book.add_dancer("Omar")) == "works"
 }
 
+test "the others stay in order when an absent dancer is removed from the cast" {
+  var book = sample()
+  expect verdict(book.mark_absent("Omar")) == "works"
+  expect verdict(book.remove_dancer("Omar")) == "works"
+  expect book.lines_at(2) == ["Layla Rami Salma"]
+  expect book.lines_at(24) == ["Rami Salma Layla"]
+}
+
 test "one dancer's return or removal leaves the others absent" {
   var book = sample()
   for dancer in ["Omar", "Salma", "Nour"] { _ = book.mark_absent(dancer) }
