@@ -143,6 +143,11 @@ export fn Book.remove_dancer(edit self, dancer: Dancer) -> Break? fails CastErro
   claim @absent() == (old self).absent().filter(other => other != dancer)
   claim @piece == old @piece
 
+  // The others were already dancing without an absent dancer, so nothing changes for them.
+  claim if (old self).absent().has(dancer) {
+    model.dance_alike(@cast, @piece.schedule(), old @cast, (old @piece).schedule())
+  }
+
   @cast.remove(dancer)
   @first_break()
 }

@@ -160,6 +160,27 @@ test "as far as a piece works without some dancers, the others keep their order"
   }
 }
 
+// Where each broken step is written.
+fn break_points(book: Book) -> List<(Timing, Size)> {
+  book.breaks().map(broken => (broken.step.timing, broken.step.index))
+}
+
+test "removing absent dancers moves nobody, and breaks or mends no step" (seed: Int) {
+  var rng = random.new(seed)
+  var before = working_book(edit rng)
+  for _ in 0..=rng.below(3) { _ = before.mark_absent(anyone(edit rng)) }
+
+  var after = copy before
+  for dancer in before.absent() {
+    first = after.remove_dancer(dancer)
+    expect break_points(after) == break_points(before)
+    end = if first is some(broken) { broken.step.timing.count - 1 } else { after.length() }
+    for count in 1..=end {
+      expect after.formation_at(count).groups == before.formation_at(count).groups
+    }
+  }
+}
+
 test "two dancers who swap parts swap spots on every count" (seed: Int) {
   var rng = random.new(seed)
   book = working_book(edit rng)
