@@ -2,7 +2,7 @@
 
 ## Open questions about the spec
 - **Who takes over a step whose dancer is absent?** Nobody, for now. An entrance closes up around an absent dancer, but any other step that names one breaks, so that the choreographer chooses who does it.
-- **Does "removing an absent dancer" mean marking them absent, or taking them out of the cast?** Marking them, for now. After `remove_dancer`, even an entrance that still names them breaks, so that a misspelled name is never skipped unnoticed.
+- **Should removing a dancer who isn't absent close up their entrances too?** Not for now, since the spec speaks only of an absent one. Their entrances stay as written and break, so that the choreographer sees each spot to fill, and `add_dancer` mends them all.
 - **May a left hand hold a left hand?** Not for now. Everyone in a line faces the same way, with the leader at its right end, so a left hand always holds the right hand of the dancer behind.
 - **What do the neighbors do when someone steps out for a solo?** They close the gap. To leave it open, split the line instead.
 - **How small may a circle be?** Two dancers, holding both hands, since the spec sets no limit.
@@ -11,7 +11,7 @@
 1. Each hand holds at most one other hand, and if I hold your hand, you hold mine.
 2. Lines join only at free ends: a join never makes anyone let go.
 3. Every dancer is in exactly one line, circle or solo, or else offstage.
-4. An absent dancer is never on stage, and the others keep their order.
+4. An absent dancer is never on stage, and the others keep their order. Removing that dancer from the cast moves nobody, and breaks no step that worked.
 5. Steps are danced in order of count, and then as listed. After any edit or absence, the step that's reported is the first that no longer works, and no formation or cue is made up beyond it.
 6. If I follow my cue sheet, I'm where the book says I am on every count.
 7. An edit that's refused changes nothing, and one that's kept changes only what was asked for.

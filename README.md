@@ -77,6 +77,9 @@ soloist back in the middle of a line. Counts start at 1, and indexes at 0.
 An edit that breaks a step is kept, so that you can mend the piece a step at a time. From that
 step's count on there are no formations, and cue sheets stop.
 
+`mark_present` undoes `mark_absent`. But `remove_dancer` takes an absent dancer out of the entrances
+for good, so if an understudy is to have their part, call `swap_parts` first.
+
 Each edit or look at a count runs through the piece afresh. With 200 dancers and 2,000 steps that
 takes about 4 ms, and all 200 cue sheets take about a second and 300 MB.
 
@@ -109,6 +112,8 @@ and the tests use a second model that knows only hands.
 - An absent dancer is never on stage, and the others in an entrance come on in the order written.
 - However many are absent, `formation_at` gives the others the same groups, in the same order, as it
   would with them there. That covers each count that has a formation both ways.
+- Removing an absent dancer from the cast leaves the same groups on every count, and the same steps
+  broken. The phrases lose only that name from their entrances.
 
 **Cue sheets**
 - A dancer who follows their sheet is where `places_at` says, on every count that has a formation.

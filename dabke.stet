@@ -135,19 +135,25 @@ export fn Book.add_dancer(edit self, dancer: Dancer) -> Break? fails CastError {
   @first_break()
 }
 
-// Takes a dancer out of the cast. Every step that still names them breaks, even an entrance.
+// Takes a dancer out of the cast. If they were absent, it takes them out of the entrances too, so
+// those stay closed up. Every step that still names them breaks.
 export fn Book.remove_dancer(edit self, dancer: Dancer) -> Break? fails CastError {
+  spec was_absent = (old self).absent().has(dancer)
+
   claim if succeeds { result == @first_break() }
   claim succeeds == (old self).dancers().has(dancer)
   claim @dancers() == (old self).dancers().filter(other => other != dancer)
   claim @absent() == (old self).absent().filter(other => other != dancer)
-  claim @piece == old @piece
+  claim if was_absent { @piece.enters_without(old @piece, dancer) } else { @piece == old @piece }
 
   // The others were already dancing without an absent dancer, so nothing changes for them.
-  claim if (old self).absent().has(dancer) {
+  claim if was_absent {
     model.dance_alike(@cast, @piece.schedule(), old @cast, (old @piece).schedule())
+  } by {
+    model.removal_changes_nothing(@cast, @piece, old @cast, old @piece, dancer)
   }
 
+  if @cast.absent.has(dancer) { @piece.drop_from_entrances(dancer) }
   @cast.remove(dancer)
   @first_break()
 }

@@ -119,6 +119,15 @@ test "the others stay in order when an absent dancer is removed from the cast" {
   expect book.lines_at(24) == ["Rami Salma Layla"]
 }
 
+test "a step that needs an absent dancer still breaks once they're removed" {
+  var book = sample()
+  _ = book.add_phrase(eight_counts("Guest", [(1, :enter(["Nour"]))]))
+  expect verdict(book.mark_absent("Nour")) == "25: nobody is there to enter"
+  expect verdict(book.remove_dancer("Nour")) == "25: nobody is there to enter"
+  expect verdict(book.mark_absent("Rami")) == "9: Rami is absent"
+  expect verdict(book.remove_dancer("Rami")) == "9: Rami isn't in the cast"
+}
+
 test "one dancer's return or removal leaves the others absent" {
   var book = sample()
   for dancer in ["Omar", "Salma", "Nour"] { _ = book.mark_absent(dancer) }

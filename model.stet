@@ -1,11 +1,12 @@
 // The dance in plain terms, for claims to compare the library with. None of this is built, and it
 // has to stay apart from the code that it judges, so that one slip can't change both.
 
-part proofs/absence
+part proofs/absence, proofs/removal
 
 import ./cast { Cast, Dancer }
 import ./group { Group, Place }
-import ./piece { TimedStep }
+import ./piece { Piece, TimedStep, in_dance_order, is_move_without, lists_step }
+import ./rehearsal
 import ./stage { Move }
 
 // A line, circle or solo, leader first.

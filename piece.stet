@@ -165,6 +165,41 @@ pub fn Piece.swap_parts(edit self, one: Dancer, other: Dancer) {
   }
 }
 
+// Whether this is the earlier piece with a name left out of its entrances, and no other change.
+pub spec fn Piece.enters_without(self, earlier: Piece, dancer: Dancer) -> Bool {
+  @phrases.size == earlier.phrases.size
+    and every at, phrase in @phrases { phrase.enters_without(earlier.phrases[at], dancer) }
+}
+
+spec fn Phrase.enters_without(self, earlier: Phrase, dancer: Dancer) -> Bool {
+  @name == earlier.name
+    and @length == earlier.length
+    and @steps.size == earlier.steps.size
+    and every index, step in @steps {
+      step.count == earlier.steps[index].count
+        and is_move_without(step.action, earlier.steps[index].action, dancer)
+    }
+}
+
+pub spec fn is_move_without(now: Move, earlier: Move, dancer: Dancer) -> Bool {
+  :enter(dancers) = earlier else return now == earlier
+  now is :enter(line) and line == dancers.filter(other => other != dancer)
+}
+
+pub fn Piece.drop_from_entrances(edit self, dancer: Dancer) {
+  claim @enters_without(old self, dancer)
+
+  for edit phrase in @phrases { phrase.drop_from_entrances(dancer) }
+}
+
+fn Phrase.drop_from_entrances(edit self, dancer: Dancer) {
+  claim @enters_without(old self, dancer)
+
+  for edit step in @steps {
+    if edit step.action is :enter(line) { line.retain(other => other != dancer) }
+  }
+}
+
 // Whether this step is written in the piece, and is numbered after the earlier phrases' counts.
 spec fn Piece.has_step(self, step: TimedStep) -> Bool {
   @phrases.get(step.timing.phrase) is some(phrase)
@@ -187,7 +222,7 @@ spec fn TimedStep.comes_before(self, other: TimedStep) -> Bool {
   @timing.count < other.timing.count or (@timing == other.timing and @index < other.index)
 }
 
-spec fn lists_step(steps: [TimedStep], phrase: Int, index: Int) -> Bool {
+pub spec fn lists_step(steps: [TimedStep], phrase: Int, index: Int) -> Bool {
   any step in steps { step.timing.phrase == phrase and step.index == index }
 }
 
