@@ -92,3 +92,30 @@ fn the_caller_prints_cue_sheets_or_breaks() -> Outcome {
     assert!(text.contains("count 9 (Parting, 1): Rami splits off and leads, but Rami is absent"));
     Ok(())
 }
+
+#[cfg(unix)]
+#[test]
+fn the_caller_refuses_a_name_that_is_not_utf8() -> Outcome {
+    use std::{ffi::OsStr, os::unix::ffi::OsStrExt};
+
+    // This is Omar in Windows-1256, an older encoding of Arabic.
+    let refused = Command::new(env!("CARGO_BIN_EXE_rehearsal"))
+        .arg(OsStr::from_bytes(b"\xda\xe3\xd1"))
+        .output()?;
+    assert_eq!(refused.status.code(), Some(2));
+    assert_eq!(refused.stdout, b"");
+    assert_eq!(refused.stderr, b"a name isn't valid UTF-8\n");
+    Ok(())
+}
+
+#[cfg(target_os = "linux")]
+#[test]
+fn the_caller_fails_cleanly_on_a_full_disk() -> Outcome {
+    let full = || std::fs::File::options().write(true).open("/dev/full");
+    let status = Command::new(env!("CARGO_BIN_EXE_rehearsal"))
+        .stdout(full()?)
+        .stderr(full()?)
+        .status()?;
+    assert_eq!(status.code(), Some(2));
+    Ok(())
+}
