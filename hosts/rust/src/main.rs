@@ -1,14 +1,15 @@
 //! Rehearses the sample piece. Each argument names a dancer who is absent.
 
 use rehearsal::{draw, sample_piece, Outcome};
-use std::io::{stdout, Write};
+use std::ffi::OsString;
+use std::io::{stderr, stdout, Write};
 use std::process::ExitCode;
 
 /// Prints the formations, and then the cue sheets or else the steps that break.
-fn rehearse(absent: impl Iterator<Item = String>) -> Outcome<ExitCode> {
+fn rehearse(absent: impl Iterator<Item = OsString>) -> Outcome<ExitCode> {
     let mut book = sample_piece()?;
     for dancer in absent {
-        book.mark_absent(&dancer)?;
+        book.mark_absent(dancer.to_str().ok_or("a name isn't valid UTF-8")?)?;
     }
 
     let breaks = book.breaks()?;
@@ -40,8 +41,9 @@ fn rehearse(absent: impl Iterator<Item = String>) -> Outcome<ExitCode> {
 }
 
 fn main() -> ExitCode {
-    rehearse(std::env::args().skip(1)).unwrap_or_else(|error| {
-        eprintln!("{error}");
+    rehearse(std::env::args_os().skip(1)).unwrap_or_else(|error| {
+        // If this can't be written either, the exit code still tells of the failure.
+        let _ = writeln!(stderr(), "{error}");
         ExitCode::from(2)
     })
 }
