@@ -107,6 +107,8 @@ and the tests use a second model that knows only hands.
 - Every written step is danced once, in order of count and then as listed.
 - `first_break`, and each edit, returns the first of them that can't be made, or none if all can.
   `breaks` gives all that can't, if each is left out.
+- The reason given for a break is true of the stage just before that step, and is about a dancer or a
+  hand that the step needs.
 
 **Absences**
 - An absent dancer is never on stage, and the others in an entrance come on in the order written.
@@ -131,8 +133,8 @@ No index or count in the library's own code goes out of range. The proofs take S
 such as its sort, as given, and end where an answer is handed to Rust.
 
 ## What's only tested
-- **The reason for a break.** Which step breaks is proved. That its `obstacle` is true, and the same
-  from every call, is tested by examples and on random pieces.
+- **Which reason a break gives, if several are true.** That every call gives the same one is tested
+  by examples and on random pieces.
 - **The order of `offstage`,** in the same ways, and the order of `absent` after `mark_absent`, by
   examples.
 - **Which error a refusal gives,** all wording, and the Rust caller, by examples.

@@ -62,6 +62,7 @@ spec fn latest(cues: [Cue], count: Int) -> Cue? {
 pub spec fn CueSheet.is_for(self, cast: Cast, steps: [TimedStep], dancer: Dancer) -> Bool {
   @dancer == dancer
     and @stops_at?.step == broken_steps(cast, steps).first()
+    and (if @stops_at is some(first) { first.has_true_reason(cast, steps) } else { true })
     and are_in_order(@cues, steps)
     and (every cue in @cues { is_before(cue.timing.count, @stops_at) })
     and every count: Int {

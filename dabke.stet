@@ -201,6 +201,7 @@ export fn Book.swap_parts(edit self, one: Dancer, other: Dancer) -> Break? fails
 // The first step that doesn't work, or none if the whole piece can be danced.
 export fn Book.first_break(self) -> Break? {
   claim result?.step == model.broken_steps(@cast, @piece.schedule()).first()
+  claim if result is some(first) { first.has_true_reason(@cast, @piece.schedule()) }
 
   _ = rehearsal.stage_at(@cast, @piece.schedule(), @length()) catch first { return first }
   none
@@ -210,6 +211,7 @@ export fn Book.first_break(self) -> Break? {
 // Mending one may mend those after it, or break others.
 export fn Book.breaks(self) -> List<Break> {
   claim result.map(broken => broken.step) == model.broken_steps(@cast, @piece.schedule())
+  claim every broken in result { broken.has_true_reason(@cast, @piece.schedule()) }
 
   rehearsal.breaks(@cast, @piece.schedule())
 }
@@ -219,6 +221,7 @@ export fn Book.formation_at(self, count: Int) -> Formation fails CountError {
   // There's one on each count before the first break, and it's where the steps so far lead.
   claim succeeds == (1 <= count <= @length() and is_before(count, @first_break()))
   claim if fails :broken(first) { first.step == @first_break()?.step }
+  claim if fails :broken(first) { first.has_true_reason(@cast, @piece.schedule()) }
   claim if succeeds {
     chains_of(result.groups) == model.after_steps(@cast, model.up_to(@piece.schedule(), count))
   }
@@ -243,6 +246,7 @@ export fn Book.places_at(self, count: Int) -> List<Place> fails CountError {
   // These are the places in that count's formation.
   claim succeeds == (1 <= count <= @length() and is_before(count, @first_break()))
   claim if fails :broken(first) { first.step == @first_break()?.step }
+  claim if fails :broken(first) { first.has_true_reason(@cast, @piece.schedule()) }
   claim if succeeds {
     result.map(place => model.position_of(place))
       == @dancers().map(dancer => model.position_on(chains_of(@formation_at(count).groups), dancer))

@@ -7,7 +7,7 @@ import ./cast { Cast, Dancer }
 import ./group { Group, Place }
 import ./piece { Piece, TimedStep, in_dance_order, is_move_without, lists_step }
 import ./rehearsal
-import ./stage { Move }
+import ./stage { Move, Obstacle }
 
 // A line, circle or solo, leader first.
 pub spec data Chain { is_circle: Bool, dancers: List<Dancer> }
@@ -179,5 +179,45 @@ pub spec fn position_on(chains: [Chain], dancer: Dancer) -> Position {
     }
   } else {
     Position { dancer, part: :in_line(dancers[0], at + 1), right, left }
+  }
+}
+
+// Whether this reason is true of the stage, and is about a dancer and a hand that the move needs.
+pub spec fn is_reason(cast: Cast, chains: [Chain], move: Move, obstacle: Obstacle) -> Bool {
+  match obstacle {
+    :not_in_cast(dancer) => not cast.dancers.has(dancer)
+      and (needs_on_stage(move, dancer) or (move is :enter(dancers) and dancers.has(dancer)))
+    :absent(dancer) => needs_on_stage(move, dancer) and cast.absent.has(dancer)
+    :offstage(dancer) => needs_on_stage(move, dancer)
+      and cast.dancers.has(dancer)
+      and not cast.absent.has(dancer)
+      and chain_with(chains, dancer) is none
+    :enters_twice(dancer) => move is :enter(dancers)
+      and not cast.absent.has(dancer)
+      and dancers.count_of(dancer) + Int(chain_with(chains, dancer) is not none) > 1
+    :nobody_enters => move is :enter(dancers)
+      and every dancer in dancers { cast.absent.has(dancer) }
+    :left_hand_taken(dancer, holding) =>
+      move is :join(tail, _) and tail == dancer and position_on(chains, dancer).left == holding
+    :right_hand_taken(dancer, holding) => position_on(chains, dancer).right == holding
+      and (move == :circle(dancer) or (move is :join(_, leader) and leader == dancer))
+    :same_line(tail, leader) => move == :join(tail, leader)
+      and chain_with(chains, tail) is not none
+      and chain_with(chains, tail) == chain_with(chains, leader)
+      and position_on(chains, tail).left is none
+      and position_on(chains, leader).right is none
+    :nobody_ahead(dancer) => move == :split(dancer)
+      and chain_with(chains, dancer) is not none
+      and position_on(chains, dancer).right is none
+    :alone(dancer) => (move == :circle(dancer) or move == :solo(dancer))
+      and position_on(chains, dancer).part == :solo
+  }
+}
+
+spec fn needs_on_stage(move: Move, dancer: Dancer) -> Bool {
+  match move {
+    :enter(_) => false
+    :join(tail, leader) => dancer == tail or dancer == leader
+    :exit(named) | :split(named) | :circle(named) | :solo(named) => dancer == named
   }
 }

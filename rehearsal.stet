@@ -14,6 +14,14 @@ pub Break is Shown {
   fn text(self) -> Text { "{@step.timing}: {@step.action}, but {@obstacle}" }
 }
 
+// Whether the reason is true of the stage that the earlier steps lead to.
+pub spec fn Break.has_true_reason(self, cast: Cast, steps: [TimedStep]) -> Bool {
+  any at in 0..steps.size {
+    steps[at] == @step
+      and model.is_reason(cast, after_steps(cast, steps[..at]), @step.action, @obstacle)
+  }
+}
+
 // Whether a count comes before this break, if there is one.
 pub spec fn is_before(count: Int, first_break: Break?) -> Bool {
   if first_break is some(first) { count < first.step.timing.count } else { true }
@@ -33,7 +41,10 @@ pub fn attempt(edit stage: Stage, step: TimedStep) -> Break? {
   claim stage.cast == old stage.cast
   claim stage.chains() == (expected else (old stage).chains())
   claim (result is none) == (expected is not none)
-  claim if result is some(broken) { broken.step == step }
+  claim if result is some(broken) {
+    broken.step == step
+      and model.is_reason(stage.cast, stage.chains(), step.action, broken.obstacle)
+  }
 
   stage.perform(step.action) catch obstacle { return Break { step, obstacle } }
   none
@@ -48,6 +59,7 @@ pub fn stage_at(cast: Cast, steps: [TimedStep], count: Int) -> Stage fails Break
     == (broken_steps(cast, steps).first() is none
       or count < broken_steps(cast, steps)[0].timing.count)
   claim if fails first { first.step == broken_steps(cast, steps).first() }
+  claim if fails first { first.has_true_reason(cast, steps) }
 
   var stage = Stage.new(cast)
   spec var done = 0
@@ -74,6 +86,7 @@ pub fn stage_at(cast: Cast, steps: [TimedStep], count: Int) -> Stage fails Break
 // Every step that breaks, if the dancers leave each of those out and carry on.
 pub fn breaks(cast: Cast, steps: [TimedStep]) -> List<Break> {
   claim result.map(broken => broken.step) == broken_steps(cast, steps)
+  claim every broken in result { broken.has_true_reason(cast, steps) }
 
   var stage = Stage.new(cast), found = List<Break>()
   for at, step in steps {
@@ -81,6 +94,7 @@ pub fn breaks(cast: Cast, steps: [TimedStep]) -> List<Break> {
 
     // The breaks so far are the model's.
     invariant found.map(broken => broken.step) == broken_steps(cast, steps[..at])
+    invariant every broken in found { broken.has_true_reason(cast, steps) }
 
     if attempt(edit stage, step) is some(broken) { found.push(broken) }
   }

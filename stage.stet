@@ -108,6 +108,10 @@ spec fn Stage.matches(self, expected: List<Chain>?, was_made: Bool) -> Bool {
   if was_made { expected == @chains() } else { expected is none }
 }
 
+spec fn Stage.is_stopped_by(self, move: Move, obstacle: Obstacle) -> Bool {
+  model.is_reason(@cast, @chains(), move, obstacle)
+}
+
 // An empty stage, with the whole cast in the wings.
 pub fn Stage.new(take cast: Cast) -> Stage { Stage { cast, groups: [] } }
 
@@ -183,6 +187,7 @@ pub fn Stage.place(self, dancer: Dancer) -> Place {
 
 pub fn Stage.perform(edit self, move: Move) fails Obstacle {
   claim @matches(model.after_move(@cast, (old self).chains(), move), succeeds)
+  claim if fails obstacle { (old self).is_stopped_by(move, obstacle) }
   claim @cast == old @cast
   claim if fails { identical(self, old self) }
 
@@ -241,6 +246,7 @@ fn Stage.locate(self, dancer: Dancer) -> (Size, Size) fails Obstacle {
 
 fn Stage.enter(edit self, dancers: [Dancer]) fails Obstacle {
   claim @matches(model.after_entrance(@cast, (old self).chains(), dancers), succeeds)
+  claim if fails obstacle { (old self).is_stopped_by(:enter(dancers), obstacle) }
 
   // Those who are present come on in the order that was written.
   claim if succeeds {
@@ -270,6 +276,7 @@ fn Stage.enter(edit self, dancers: [Dancer]) fails Obstacle {
 
 fn Stage.exit(edit self, dancer: Dancer) fails Obstacle {
   claim @matches(model.after_exit((old self).chains(), dancer), succeeds)
+  claim if fails obstacle { (old self).is_stopped_by(:exit(dancer), obstacle) }
   claim succeeds == (appearances(old @groups, dancer) > 0)
 
   // The dancer's group goes off and lets go. Everyone else stays, and keeps their holds.
@@ -302,6 +309,7 @@ fn Stage.exit(edit self, dancer: Dancer) fails Obstacle {
 
 fn Stage.split(edit self, dancer: Dancer) fails Obstacle {
   claim @matches(model.after_split((old self).chains(), dancer), succeeds)
+  claim if fails obstacle { (old self).is_stopped_by(:split(dancer), obstacle) }
   claim succeeds == ((old self).place(dancer).right is not none)
 
   // It drops the hold of that dancer's right hand, and changes no other.
@@ -325,6 +333,7 @@ fn Stage.split(edit self, dancer: Dancer) fails Obstacle {
 
 fn Stage.join(edit self, tail: Dancer, leader: Dancer) fails Obstacle {
   claim @matches(model.after_join((old self).chains(), tail, leader), succeeds)
+  claim if fails obstacle { (old self).is_stopped_by(:join(tail, leader), obstacle) }
 
   // It's made exactly when these are free ends of two different groups.
   claim succeeds
@@ -356,6 +365,7 @@ fn Stage.join(edit self, tail: Dancer, leader: Dancer) fails Obstacle {
 
 fn Stage.circle(edit self, leader: Dancer) fails Obstacle {
   claim @matches(model.after_circle((old self).chains(), leader), succeeds)
+  claim if fails obstacle { (old self).is_stopped_by(:circle(leader), obstacle) }
   claim succeeds
     == ((old self).place(leader).right is none and (old self).place(leader).left is not none)
 
@@ -380,6 +390,7 @@ fn Stage.solo(edit self, dancer: Dancer) fails Obstacle {
   spec was = (old self).place(dancer)
 
   claim @matches(model.after_solo((old self).chains(), dancer), succeeds)
+  claim if fails obstacle { (old self).is_stopped_by(:solo(dancer), obstacle) }
   claim succeeds == (was.right is not none or was.left is not none)
 
   // The dancer lets go with both hands, two neighbors take each other's, and no other hold changes.
