@@ -91,7 +91,9 @@ and the tests use a second model that knows only hands.
 **Formations**
 - A count of the piece has a formation exactly when it comes before the first break. That formation
   is where the steps so far lead in the model, and `places_at` gives each dancer's place in it.
-- Each dancer of the cast is in exactly one line, circle or solo, or else offstage.
+- A count is said to be outside the piece exactly when it is, so that error never hides a break.
+- Each dancer of the cast is in exactly one line, circle or solo, or else in `offstage`, which is in
+  the cast's order.
 - Each hand holds at most one other, and every hold is mutual.
 
 **Moves**
@@ -127,7 +129,7 @@ and the tests use a second model that knows only hands.
   with no counts or a step outside them, or more counts than 64 bits can number. It then changes
   nothing.
 - Otherwise it makes just the change that was asked for. One dancer's absence, return or removal
-  leaves everyone else's as it was.
+  leaves everyone else's as it was, and `absent` stays in the order that they were marked.
 
 No index or count in the library's own code goes out of range. The proofs take Stet's own library,
 such as its sort, as given, and end where an answer is handed to Rust.
@@ -135,8 +137,7 @@ such as its sort, as given, and end where an answer is handed to Rust.
 ## What's only tested
 - **Which reason a break gives, if several are true.** That every call gives the same one is tested
   by examples and on random pieces.
-- **The order of `offstage`,** in the same ways, and the order of `absent` after `mark_absent`, by
-  examples.
-- **Which error a refusal gives,** all wording, and the Rust caller, by examples.
+- **Which error a refused name or edit gives,** the numbers in `OutsidePiece`, all wording, and the
+  Rust caller, by examples.
 - **A large piece.** One of 200 dancers and 2,000 steps is run through the crate. Its time and
   memory are only measured by hand.

@@ -49,6 +49,7 @@ export fn Book.new(dancers: [Dancer]) -> Book fails CastError {
 // The whole cast, in the order that they were added.
 export fn Book.dancers(self) -> List<Dancer> { @cast.dancers }
 
+// Those who are absent, in the order that they were marked.
 export fn Book.absent(self) -> List<Dancer> { @cast.absent }
 
 export fn Book.phrases(self) -> List<Phrase> { @piece.phrases }
@@ -161,11 +162,12 @@ export fn Book.remove_dancer(edit self, dancer: Dancer) -> Break? fails CastErro
 // Keeps a dancer offstage for the whole piece. Entrances close up around them, and any other step
 // that names them breaks. The phrases stay as they were written.
 export fn Book.mark_absent(edit self, dancer: Dancer) -> Break? fails CastError {
+  spec before = (old self).absent()
+
   claim if succeeds { result == @first_break() }
   claim succeeds == @dancers().has(dancer)
-  claim if succeeds { @absent().has(dancer) }
-  claim every other: Dancer {
-    other == dancer or @absent().has(other) == (old self).absent().has(other)
+  claim if succeeds {
+    @absent() == if before.has(dancer) { before } else { before + [dancer] }
   }
 
   claim @dancers() == (old self).dancers() and @piece == old @piece
@@ -220,6 +222,7 @@ export fn Book.breaks(self) -> List<Break> {
 export fn Book.formation_at(self, count: Int) -> Formation fails CountError {
   // There's one on each count before the first break, and it's where the steps so far lead.
   claim succeeds == (1 <= count <= @length() and is_before(count, @first_break()))
+  claim (fails :outside_piece(_, _)) == (count < 1 or count > @length())
   claim if fails :broken(first) { first.step == @first_break()?.step }
   claim if fails :broken(first) { first.has_true_reason(@cast, @piece.schedule()) }
   claim if succeeds {
@@ -238,6 +241,10 @@ export fn Book.formation_at(self, count: Int) -> Formation fails CountError {
     every dancer in @cast.absent { appearances(result.groups, dancer) == 0 }
   }
 
+  claim if succeeds {
+    result.offstage == @dancers().filter(dancer => appearances(result.groups, dancer) == 0)
+  }
+
   @stage_at(count).formation()
 }
 
@@ -245,6 +252,7 @@ export fn Book.formation_at(self, count: Int) -> Formation fails CountError {
 export fn Book.places_at(self, count: Int) -> List<Place> fails CountError {
   // These are the places in that count's formation.
   claim succeeds == (1 <= count <= @length() and is_before(count, @first_break()))
+  claim (fails :outside_piece(_, _)) == (count < 1 or count > @length())
   claim if fails :broken(first) { first.step == @first_break()?.step }
   claim if fails :broken(first) { first.has_true_reason(@cast, @piece.schedule()) }
   claim if succeeds {

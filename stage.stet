@@ -117,6 +117,7 @@ pub fn Stage.new(take cast: Cast) -> Stage { Stage { cast, groups: [] } }
 
 pub fn Stage.formation(self) -> Formation {
   claim result.groups == @groups
+  claim result.offstage == @cast.dancers.filter(dancer => appearances(@groups, dancer) == 0)
   claim every dancer: Dancer {
     appearances(result.groups, dancer) + result.offstage.count_of(dancer)
       == Int(@cast.dancers.has(dancer))
