@@ -25,6 +25,22 @@ test "a count past a break" {
     == "the piece breaks at count 2 (Bow, 2): Omar's group exits, but Omar is offstage"
 }
 
+test "a printed sheet has every move of a count, and says where it stops after its cues" {
+  var book = Book.new(["Layla", "Omar"])
+  steps: List<Step> = [
+    Step { count: 1, action: :enter(["Layla", "Omar"]) },
+    Step { count: 1, action: :circle("Layla") },
+    Step { count: 3, action: :circle("Omar") },
+  ]
+  _ = book.add_phrase(Phrase { name: "Ring", length: 4, steps })
+  expect "{book.cue_sheet("Layla")}".lines() == [
+    "Cues for Layla",
+    "  count 1 (Ring, 1): Layla, Omar enter; Layla closes the circle",
+    "    leading the circle, right hand to Omar, left hand to Omar",
+    "  STOP at count 3 (Ring, 3): Omar closes the circle, but Omar's right hand is holding Layla",
+  ]
+}
+
 test "moves and obstacles" {
   expect "{Move.enter([])}" == "an empty entrance"
   expect "{Move.enter(["Omar"])}" == "Omar enters"
