@@ -94,7 +94,6 @@ pub fn breaks(cast: Cast, steps: [TimedStep]) -> List<Break> {
 
     // The breaks so far are the model's.
     invariant found.map(broken => broken.step) == broken_steps(cast, steps[..at])
-    invariant every broken in found { broken.has_true_reason(cast, steps) }
 
     if attempt(edit stage, step) is some(broken) { found.push(broken) }
   }

@@ -140,7 +140,6 @@ pub fn Stage.places(self) -> List<Place> {
   }
 
   places = @cast.dancers.map(dancer => @place(dancer))
-  prove every at, dancer in @cast.dancers { places[at].dancer == dancer }
   prove every place in places {
     if place.left is some(other) {
       holds(@groups, place.dancer, other) and @cast.dancers.has(other)

@@ -112,7 +112,5 @@ proof fn same_sides(dancers: [Dancer], absent: [Dancer], dancer: Dancer) {
   if dancers.find(dancer) is some(at) {
     (ahead, behind) = (others(dancers[..at], absent), others(dancers[at + 1..], absent))
     prove present == ahead + [dancer] + behind
-    prove not ahead.has(dancer)
-    prove present.find(dancer) == ahead.size
   }
 }

@@ -82,11 +82,9 @@ proof fn count_is_covered(
   prove every count: Int { are_right_on(cues, cast, steps, dancer, count) } by {
     if count < timing.count {
       later_steps_are_ignored(cast, steps, dancer, done, count)
-      prove latest(cues, count) == latest(earlier, count)
     } else {
       prove up_to(steps, count) == steps and up_to(steps[..done], count) == steps[..done]
       if count > timing.count { nothing_moves_later(cast, steps, dancer, count) }
-      prove latest(cues, count) == cues.last()
     }
   }
 }

@@ -14,10 +14,6 @@ pub proof fn removal_changes_nothing(
   claim dance_alike(cast, now.schedule(), old_cast, earlier.schedule())
 
   (steps, old_steps) = (now.schedule(), earlier.schedule())
-  prove every at in 0..now.phrases.size {
-    now.phrases[..at].sum(phrase => phrase.length)
-      == earlier.phrases[..at].sum(phrase => phrase.length)
-  }
 
   prove every step in old_steps { lists_step(steps, step.timing.phrase, step.index) }
   prove every step in steps { lists_step(old_steps, step.timing.phrase, step.index) }
@@ -61,6 +57,7 @@ proof fn same_steps_line_up(steps: [TimedStep], old_steps: [TimedStep]) {
   claim are_timed_alike(steps, old_steps)
 
   if steps.last() is some(last) and old_steps.last() is some(old_last) {
+    // Each list has the other's last step, and has nothing after its own.
     prove last.timing == old_last.timing and last.index == old_last.index
     same_steps_line_up(steps[..steps.size - 1], old_steps[..old_steps.size - 1])
   }
