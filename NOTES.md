@@ -1,11 +1,12 @@
 # Notes
 
 ## Open questions about the spec
-- **Who takes over a step whose dancer is absent?** Nobody, for now. An entrance closes up around an absent dancer, but any other step that names one breaks, so that the choreographer chooses who does it.
+- **Who takes over a step whose dancer is absent?** Nobody, for now. An entrance closes up around an absent dancer, but any other step that names one breaks, so that the choreographer chooses who does it. That includes a whole line's exit, if it's written under the absent dancer's name. The alternative is to hand the step to their nearest neighbor.
 - **Should removing a dancer who isn't absent close up their entrances too?** Not for now, since the spec speaks only of an absent one. Their entrances stay as written and break, so that the choreographer sees each spot to fill, and `add_dancer` mends them all.
 - **May a left hand hold a left hand?** Not for now. Everyone in a line faces the same way, with the leader at its right end, so a left hand always holds the right hand of the dancer behind.
 - **What do the neighbors do when someone steps out for a solo?** They close the gap. To leave it open, split the line instead.
 - **How small may a circle be?** Two dancers, holding both hands, since the spec sets no limit.
+- **Are two names that look alike the same dancer?** Not for now. A trailing space, an invisible direction mark, or أ typed as two characters makes a different name. The alternative is to refuse a name that looks like one in the cast.
 
 ## Rules that must always hold
 1. Each hand holds at most one other hand, and if I hold your hand, you hold mine.

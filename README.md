@@ -81,7 +81,8 @@ step's count on there are no formations, and cue sheets stop.
 for good, so if an understudy is to have their part, call `swap_parts` first.
 
 Each edit or look at a count runs through the piece afresh. With 200 dancers and 2,000 steps that
-takes about 4 ms, and all 200 cue sheets take about a second and 300 MB.
+takes about 4 ms, and all 200 cue sheets take about a second and 300 MB. Loading its 500 phrases one
+by one also takes about a second, and twice as many take four times as long.
 
 ## What's proved
 Several of these compare the library with model.stet, a plain statement of the moves above that only
