@@ -209,7 +209,7 @@ pub fn Stage.perform(edit self, move: Move) fails Obstacle {
 }
 
 // Returns the index of the dancer's group, and the dancer's index within it.
-fn Stage.find(self, dancer: Dancer) -> (Size, Size)? {
+pub fn Stage.find(self, dancer: Dancer) -> (Size, Size)? {
   claim (result is none) == (appearances(@groups, dancer) == 0)
   claim match result {
     none => model.chain_with(@chains(), dancer) is none

@@ -1,0 +1,68 @@
+// Closing ranks: who takes over each step of a piece that's danced short-handed.
+
+import ./cast { Dancer }
+import ./group { Group }
+import ./stage { Move, Stage }
+
+// The move that those present make in place of a written one, or none if it's left out. The stage
+// is the full cast's, just before a move that works there.
+fn danced_move(stage: Stage, absent: Set<Dancer>, move: Move) -> Move? {
+  match move {
+    :enter(dancers) => {
+      present = dancers.filter(dancer => not absent.has(dancer))
+      if present.is_empty() { none } else { :enter(present) }
+    }
+    :exit(dancer) => {
+      (index, _) = try stage.find(dancer)
+      first = try first_present(stage.groups[index].dancers, absent)
+      if absent.has(dancer) { :exit(first) } else { move }
+    }
+    :split(dancer) => {
+      (index, at) = try stage.find(dancer)
+      :split(try leader_after_split(stage.groups[index], at, absent))
+    }
+    :join(tail, leader) => {
+      (front, _) = try stage.find(tail)
+      (back, _) = try stage.find(leader)
+      last = try last_present(stage.groups[front].dancers, absent)
+      :join(last, try first_present(stage.groups[back].dancers, absent))
+    }
+    :circle(leader) => {
+      (index, _) = try stage.find(leader)
+      first = try first_present(stage.groups[index].dancers, absent)
+      if has_company(first, stage.groups[index], absent) { :circle(first) } else { none }
+    }
+    :solo(dancer) => {
+      (index, _) = try stage.find(dancer)
+      if absent.has(dancer) { return none }
+      if has_company(dancer, stage.groups[index], absent) { move } else { none }
+    }
+  }
+}
+
+// Who lets go when a group splits at this index, or none if it parts no two present dancers.
+fn leader_after_split(group: Group, at: Size, absent: Set<Dancer>) -> Dancer? {
+  require at < group.dancers.size
+
+  ahead = first_present(group.dancers[..at], absent)
+  behind = first_present(group.dancers[at..], absent)
+  if group.shape != :circle {
+    return if ahead is none { none } else { behind }
+  }
+
+  leader = try (behind else ahead)
+  if has_company(leader, group, absent) { leader } else { none }
+}
+
+fn first_present(dancers: [Dancer], absent: Set<Dancer>) -> Dancer? {
+  dancers.first_where(dancer => not absent.has(dancer))
+}
+
+fn last_present(dancers: [Dancer], absent: Set<Dancer>) -> Dancer? {
+  dancers.last_where(dancer => not absent.has(dancer))
+}
+
+// Whether anyone else in the dancer's group is present.
+fn has_company(dancer: Dancer, group: Group, absent: Set<Dancer>) -> Bool {
+  group.dancers.any(other => other != dancer and not absent.has(other))
+}
