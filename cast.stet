@@ -28,6 +28,9 @@ pub fn Cast.new(dancers: [Dancer]) -> Cast fails CastError {
   cast
 }
 
+// The same dancers, with nobody absent.
+pub fn Cast.in_full(self) -> Cast { Cast { dancers: @dancers, absent: [] } }
+
 pub fn Cast.is_present(self, dancer: Dancer) -> Bool {
   @dancers.has(dancer) and not @absent.has(dancer)
 }

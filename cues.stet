@@ -57,12 +57,15 @@ spec fn latest(cues: [Cue], count: Int) -> Cue? {
   if last.timing.count <= count { last } else { latest(cues[..cues.size - 1], count) }
 }
 
-// Whether this is the dancer's sheet for these steps: it stops at the first break, and is right on
-// every count before that.
+// Whether the sheet stops at the first of these steps that breaks, and gives a true reason.
+pub spec fn CueSheet.stops_at_first_break(self, cast: Cast, steps: [TimedStep]) -> Bool {
+  @stops_at?.step == broken_steps(cast, steps).first()
+    and if @stops_at is some(first) { first.has_true_reason(cast, steps) } else { true }
+}
+
+// Whether this is the dancer's sheet for these steps, and is right on every count before it stops.
 pub spec fn CueSheet.is_for(self, cast: Cast, steps: [TimedStep], dancer: Dancer) -> Bool {
   @dancer == dancer
-    and @stops_at?.step == broken_steps(cast, steps).first()
-    and (if @stops_at is some(first) { first.has_true_reason(cast, steps) } else { true })
     and are_in_order(@cues, steps)
     and (every cue in @cues { is_before(cue.timing.count, @stops_at) })
     and every count: Int {
@@ -100,6 +103,7 @@ pub fn sheet(cast: Cast, steps: [TimedStep], dancer: Dancer) -> CueSheet {
   proved require in_dance_order(steps)
 
   claim result.is_for(cast, steps, dancer)
+  claim result.stops_at_first_break(cast, steps)
 
   var stage = Stage.new(cast), cues = List<Cue>()
   var place = stage.place(dancer)

@@ -7,17 +7,19 @@ import ./cast { Cast, CastError, Dancer }
 import ./cues { CueSheet }
 import ./group { Place }
 import ./model { chains_of }
-import ./piece { Phrase, Piece, PieceError }
+import ./piece { Phrase, Piece, PieceError, TimedStep }
+import ./ranks
 import ./rehearsal { Break, is_before }
 import ./stage { Formation, Stage, appearances, holds_are_mutual }
 
 // A piece and its cast. Formations are worked out whenever they're asked for, so none goes stale.
 // An edit is kept even if it breaks a step, and returns the first step that then doesn't work.
-pub type Book { cast: Cast, piece: Piece }
+pub type Book { cast: Cast, piece: Piece, is_closing_ranks: Bool = false }
   // An edit that's refused changes nothing.
   claim every method {
     if fails { identical(self, old self) }
   }
+  claim every method except [set_close_ranks] { @ranks_closed() == (old self).ranks_closed() }
 
 // Why a count has no formation.
 pub type CountError =
@@ -34,7 +36,7 @@ CountError is Shown {
   }
 }
 
-// A book with no phrases yet, and all of these dancers present.
+// A book with no phrases yet, all of these dancers present, and close ranks off.
 export fn Book.new(dancers: [Dancer]) -> Book fails CastError {
   claim succeeds
     == every dancer in dancers { not dancer.is_blank() and dancers.count_of(dancer) == 1 }
@@ -42,6 +44,8 @@ export fn Book.new(dancers: [Dancer]) -> Book fails CastError {
   claim if succeeds {
     result.dancers() == dancers and result.absent().is_empty() and result.phrases().is_empty()
   }
+
+  claim if succeeds { not result.ranks_closed() }
 
   Book { cast: Cast.new(dancers), piece: Piece.new() }
 }
@@ -53,6 +57,9 @@ export fn Book.dancers(self) -> List<Dancer> { @cast.dancers }
 export fn Book.absent(self) -> List<Dancer> { @cast.absent }
 
 export fn Book.phrases(self) -> List<Phrase> { @piece.phrases }
+
+// Whether close ranks is on.
+export fn Book.ranks_closed(self) -> Bool { @is_closing_ranks }
 
 // How many counts the piece lasts. They're numbered from 1.
 export fn Book.length(self) -> Int {
@@ -159,8 +166,8 @@ export fn Book.remove_dancer(edit self, dancer: Dancer) -> Break? fails CastErro
   @first_break()
 }
 
-// Keeps a dancer offstage for the whole piece. Entrances close up around them, and any other step
-// that names them breaks. The phrases stay as they were written.
+// Keeps a dancer offstage for the whole piece. Entrances close up around them, and unless ranks are
+// closed, any other step that names them breaks. The phrases stay as they were written.
 export fn Book.mark_absent(edit self, dancer: Dancer) -> Break? fails CastError {
   spec before = (old self).absent()
 
@@ -200,22 +207,34 @@ export fn Book.swap_parts(edit self, one: Dancer, other: Dancer) -> Break? fails
   @first_break()
 }
 
+// Turns close ranks on or off. While it's on, the piece is checked as if everyone were present, and
+// an absent dancer's steps pass to a neighbor or are left out. The phrases stay as they were
+// written.
+export fn Book.set_close_ranks(edit self, is_on: Bool) -> Break? {
+  claim result == @first_break()
+  claim @ranks_closed() == is_on
+  claim @cast == old @cast and @piece == old @piece
+
+  @is_closing_ranks = is_on
+  @first_break()
+}
+
 // The first step that doesn't work, or none if the whole piece can be danced.
 export fn Book.first_break(self) -> Break? {
-  claim result?.step == model.broken_steps(@cast, @piece.schedule()).first()
-  claim if result is some(first) { first.has_true_reason(@cast, @piece.schedule()) }
+  claim result?.step == model.broken_steps(@checked_cast(), @piece.schedule()).first()
+  claim if result is some(first) { first.has_true_reason(@checked_cast(), @piece.schedule()) }
 
-  _ = rehearsal.stage_at(@cast, @piece.schedule(), @length()) catch first { return first }
+  _ = rehearsal.stage_at(@checked_cast(), @piece.schedule(), @length()) catch first { return first }
   none
 }
 
 // Every step that doesn't work, in order, if the dancers leave each of those out and carry on.
 // Mending one may mend those after it, or break others.
 export fn Book.breaks(self) -> List<Break> {
-  claim result.map(broken => broken.step) == model.broken_steps(@cast, @piece.schedule())
-  claim every broken in result { broken.has_true_reason(@cast, @piece.schedule()) }
+  claim result.map(broken => broken.step) == model.broken_steps(@checked_cast(), @piece.schedule())
+  claim every broken in result { broken.has_true_reason(@checked_cast(), @piece.schedule()) }
 
-  rehearsal.breaks(@cast, @piece.schedule())
+  rehearsal.breaks(@checked_cast(), @piece.schedule())
 }
 
 // The lines, circles and solos on a count, once its steps have been made.
@@ -224,9 +243,9 @@ export fn Book.formation_at(self, count: Int) -> Formation fails CountError {
   claim succeeds == (1 <= count <= @length() and is_before(count, @first_break()))
   claim (fails :outside_piece(_, _)) == (count < 1 or count > @length())
   claim if fails :broken(first) { first.step == @first_break()?.step }
-  claim if fails :broken(first) { first.has_true_reason(@cast, @piece.schedule()) }
+  claim if fails :broken(first) { first.has_true_reason(@checked_cast(), @piece.schedule()) }
   claim if succeeds {
-    chains_of(result.groups) == model.after_steps(@cast, model.up_to(@piece.schedule(), count))
+    chains_of(result.groups) == model.after_steps(@cast, model.up_to(@script().steps, count))
   }
 
   // Everyone in the cast is in exactly one spot or else offstage, and nobody else is anywhere.
@@ -254,7 +273,7 @@ export fn Book.places_at(self, count: Int) -> List<Place> fails CountError {
   claim succeeds == (1 <= count <= @length() and is_before(count, @first_break()))
   claim (fails :outside_piece(_, _)) == (count < 1 or count > @length())
   claim if fails :broken(first) { first.step == @first_break()?.step }
-  claim if fails :broken(first) { first.has_true_reason(@cast, @piece.schedule()) }
+  claim if fails :broken(first) { first.has_true_reason(@checked_cast(), @piece.schedule()) }
   claim if succeeds {
     result.map(place => model.position_of(place))
       == @dancers().map(dancer => model.position_on(chains_of(@formation_at(count).groups), dancer))
@@ -274,19 +293,25 @@ export fn Book.places_at(self, count: Int) -> List<Place> fails CountError {
 // One dancer's cues, as far as the piece works.
 export fn Book.cue_sheet(self, dancer: Dancer) -> CueSheet fails CastError {
   claim succeeds == @dancers().has(dancer)
-  claim if succeeds { result.is_for(@cast, @piece.schedule(), dancer) }
+  claim if succeeds { result.is_for(@cast, @script().steps, dancer) }
+  claim if succeeds {
+    result.stops_at_first_break(@checked_cast(), @piece.schedule())
+  }
 
   @cast.check_has(dancer)
-  cues.sheet(@cast, @piece.schedule(), dancer)
+  @script().sheet(@cast, dancer)
 }
 
 // Everyone's cues, in the cast's order.
 export fn Book.cue_sheets(self) -> List<CueSheet> {
   claim result.size == @dancers().size
-  claim every at, sheet in result { sheet.is_for(@cast, @piece.schedule(), @dancers()[at]) }
+  claim every at, sheet in result { sheet.is_for(@cast, @script().steps, @dancers()[at]) }
+  claim every sheet in result {
+    sheet.stops_at_first_break(@checked_cast(), @piece.schedule())
+  }
 
-  steps = @piece.schedule()
-  @cast.dancers.map(dancer => cues.sheet(@cast, steps, dancer))
+  script = @script()
+  @cast.dancers.map(dancer => script.sheet(@cast, dancer))
 }
 
 // If I follow my cue sheet, I'm where the book says I am on every count that has a formation.
@@ -302,10 +327,10 @@ pub proof fn cues_lead_to_places(book: Book, count: Int) {
   }
 }
 
-// However many more dancers are absent, the others keep their groups and their order, on every
-// count that has a formation both with them and without them.
+// With close ranks off, however many more dancers are absent, the others keep their groups and
+// their order, on every count that has a formation both with them and without them.
 pub proof fn absences_keep_order(full: Book, short: Book, count: Int) {
-  require short.phrases() == full.phrases()
+  require short.phrases() == full.phrases(), not short.ranks_closed(), not full.ranks_closed()
   require every dancer in full.absent() { short.absent().has(dancer) }
 
   claim if full.formation_at(count) returns before and short.formation_at(count) returns after {
@@ -318,5 +343,39 @@ pub proof fn absences_keep_order(full: Book, short: Book, count: Int) {
 
 fn Book.stage_at(self, count: Int) -> Stage fails CountError {
   if not (1 <= count <= @length()) { fail :outside_piece(count, @length()) }
-  rehearsal.stage_at(@cast, @piece.schedule(), count) catch first { fail :broken(first) }
+  script = @script()
+  if script.cut_short_by is some(first) and first.step.timing.count <= count { fail :broken(first) }
+  rehearsal.stage_at(@cast, script.steps, count) catch first { fail :broken(first) }
+}
+
+// The cast that the written steps have to work for.
+fn Book.checked_cast(self) -> Cast {
+  claim result.dancers == @dancers()
+  claim if @ranks_closed() { result.absent.is_empty() } else { result.absent == @absent() }
+
+  if @is_closing_ranks { @cast.in_full() } else { @cast }
+}
+
+// What those who are present are given to dance.
+type Script {
+  steps: List<TimedStep>,
+  // With ranks closed, the steps end before the full cast's first break. It has to be kept here,
+  // since those present might be able to make that step.
+  cut_short_by: Break?,
+}
+
+fn Book.script(self) -> Script {
+  if not @is_closing_ranks {
+    return Script { steps: @piece.schedule(), cut_short_by: none }
+  }
+
+  first = @first_break()
+  working = rehearsal.steps_before(@piece.schedule(), first)
+  Script { steps: ranks.as_danced(@cast.in_full(), @cast.absent, working), cut_short_by: first }
+}
+
+fn Script.sheet(self, cast: Cast, dancer: Dancer) -> CueSheet {
+  var sheet = cues.sheet(cast, @steps, dancer)
+  if @cut_short_by is some(first) { sheet.stops_at = first }
+  sheet
 }

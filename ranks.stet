@@ -1,8 +1,25 @@
 // Closing ranks: who takes over each step of a piece that's danced short-handed.
 
-import ./cast { Dancer }
+import ./cast { Cast, Dancer }
 import ./group { Group }
+import ./piece { TimedStep }
+import ./rehearsal
 import ./stage { Move, Stage }
+
+// The steps that are danced without these dancers, in place of ones that work for the full cast.
+pub fn as_danced(full: Cast, absent: [Dancer], steps: [TimedStep]) -> List<TimedStep> {
+  missing = Set.of(absent)
+  var stage = Stage.new(full), danced = List<TimedStep>()
+  for step in steps {
+    if danced_move(stage, missing, step.action) is some(action) {
+      danced.push(TimedStep { ..step, action })
+    }
+
+    _ = rehearsal.attempt(edit stage, step)
+  }
+
+  danced
+}
 
 // The move that those present make in place of a written one, or none if it's left out. The stage
 // is the full cast's, just before a move that works there.

@@ -1,5 +1,3 @@
-import ./cast { Cast }
-
 // In these tests each dancer's name is one letter.
 fn names(letters: Str) -> List<Dancer> { letters.char_list().map(letter => "{letter}") }
 

@@ -1,0 +1,161 @@
+// One short piece, danced with ranks closed and different dancers absent.
+
+import /cast { Dancer }
+import /dabke { Book }
+import /piece { Phrase, Step }
+import /rehearsal { Break }
+import /stage { Move }
+
+const troupe: List<Dancer> = ["Layla", "Omar", "Rami", "Salma", "Nour"]
+
+// A phrase with one move on each count.
+fn opening(moves: [Move]) -> Phrase {
+  steps = List.filled_by(moves.size, at => Step { count: at + 1, action: moves[at] })
+  Phrase { name: "Opening", length: 8, steps }
+}
+
+fn without(absent: [Dancer]) -> Book {
+  var book = Book.new(troupe)
+  expect book.set_close_ranks(true) is none
+  expect book.add_phrase(opening([
+    :enter(troupe),
+    :split("Rami"),
+    :join("Nour", "Layla"),
+    :circle("Rami"),
+    :split("Omar"),
+    :solo("Salma"),
+    :join("Layla", "Salma"),
+    :exit("Omar"),
+  ])) is none
+  for dancer in absent { expect book.mark_absent(dancer) is none }
+  book
+}
+
+fn Book.sketch(self, count: Int) -> Text {
+  @formation_at(count).groups
+    .map(group => "{group.shape.name} {group.dancers.join(", ")}")
+    .join("; ")
+}
+
+// A line for each move on a dancer's sheet.
+fn Book.cued(self, dancer: Dancer) -> List<Text> {
+  @cue_sheet(dancer).cues.flat_map(cue => cue.actions.map(action => "{cue.timing.count}: {action}"))
+}
+
+fn verdict(first: Break?) -> Text {
+  if first is some(broken) { "{broken}" } else { "works" }
+}
+
+test "close ranks starts off, and switching it changes no phrase" {
+  expect not Book.new(troupe).ranks_closed()
+
+  var book = without(["Rami"])
+  expect book.ranks_closed()
+  expect verdict(book.set_close_ranks(false))
+    == "count 2 (Opening, 2): Rami splits off and leads, but Rami is absent"
+  expect not book.ranks_closed() and book.phrases() == without([]).phrases()
+  expect book.set_close_ranks(true) is none
+  expect book == without(["Rami"])
+}
+
+test "with everyone there, the piece is danced as written" {
+  book = without([])
+  expect List.filled_by(8, at => book.sketch(at + 1)) == [
+    "line Layla, Omar, Rami, Salma, Nour",
+    "line Layla, Omar; line Rami, Salma, Nour",
+    "line Rami, Salma, Nour, Layla, Omar",
+    "circle Rami, Salma, Nour, Layla, Omar",
+    "line Omar, Rami, Salma, Nour, Layla",
+    "line Omar, Rami, Nour, Layla; solo Salma",
+    "line Omar, Rami, Nour, Layla, Salma",
+    "",
+  ]
+}
+
+test "an absent soloist's solo and return are left out" {
+  book = without(["Salma"])
+  expect book.sketch(each(5, 6, 7)) == "line Omar, Rami, Nour, Layla"
+  expect book.cue_sheets().all(sheet => sheet.cues.all(cue => cue.timing.count is not 6 | 7))
+  expect book.cued("Layla")[0] == "1: Layla, Omar, Rami, Nour enter"
+  expect "{book.cue_sheet("Salma")}" == "Cues for Salma\n  offstage throughout"
+}
+
+test "a neighbor takes over an absent leader's steps, until an understudy does" {
+  var book = without(["Rami"])
+  expect "{book.cue_sheet("Nour").cues[1]}".lines() == [
+    "count 2 (Opening, 2): Salma splits off and leads",
+    "    number 2 in Salma's line, right hand to Salma",
+  ]
+
+  expect book.add_dancer("Dima") is none
+  expect book.swap_parts("Dima", "Rami") is none
+  expect book.sketch(4) == "circle Dima, Salma, Nour, Layla, Omar"
+}
+
+test "a split and a join are left out when one whole side is absent" {
+  book = without(["Layla", "Omar"])
+  expect book.sketch(7) == "line Rami, Nour, Salma"
+  expect book.cued("Salma") == [
+    "1: Rami, Salma, Nour enter",
+    "4: Rami closes the circle",
+    "5: Rami splits off and leads",
+    "6: Salma steps out for a solo",
+    "7: Salma joins behind Nour",
+    "8: Rami's group exits",
+  ]
+}
+
+test "a split passes round a circle, past another absent dancer" {
+  book = without(["Rami", "Omar"])
+  expect book.sketch(2) == "solo Layla; line Salma, Nour"
+  expect book.cued("Nour").has("5: Salma splits off and leads")
+  expect book.cued("Nour").last() == "8: Nour's group exits"
+}
+
+test "one dancer can dance the piece, and so can none" {
+  var book = without(["Layla", "Omar", "Rami", "Salma"])
+  expect book.sketch(each(1..8)) == "solo Nour"
+  expect book.cued("Nour") == ["1: Nour enters", "8: Nour's group exits"]
+
+  expect book.mark_absent("Nour") is none
+  expect book.formation_at(each(1..9)).offstage == troupe
+}
+
+// Nour is absent, and the join on 3 is rewritten so that it only works without her.
+fn patched_by_hand() -> (Book, Break) {
+  var book = without(["Nour"])
+  var phrase = copy book.phrases()[0]
+  phrase.steps[2].action = :join("Salma", "Layla")
+  first = book.replace_phrase(0, phrase) else panic("the full cast can't make that join")
+  (book, first)
+}
+
+test "a step breaks if it would with everyone there" {
+  (closed, first) = patched_by_hand()
+  expect "{first}"
+    == "count 3 (Opening, 3): Layla joins behind Salma, but Salma's left hand is holding Nour"
+  expect closed.breaks().first() == first
+  expect closed.sketch(2) == "line Layla, Omar; line Rami, Salma"
+  expect closed.formation_at(each(3..9)) fails :broken(reported) and reported == first
+  expect "{closed.cue_sheet("Layla")}".lines() == [
+    "Cues for Layla",
+    "  count 1 (Opening, 1): Layla, Omar, Rami, Salma enter",
+    "    leading the line, left hand to Omar",
+    "  STOP at {first}",
+  ]
+
+  var book = copy closed
+  expect book.set_close_ranks(false) is none
+  expect book.set_close_ranks(true) == first
+}
+
+test "a STOP line quotes the step as written, and nothing on its count is cued" {
+  var book = without(["Layla"])
+  var phrase = copy book.phrases()[0]
+  phrase.steps.push(Step { count: 1, action: :enter(["Layla"]) })
+  _ = book.replace_phrase(0, phrase)
+  expect "{book.cue_sheet("Omar")}".lines() == [
+    "Cues for Omar",
+    "  STOP at count 1 (Opening, 1): Layla enters, but Layla would be on stage twice",
+  ]
+}
