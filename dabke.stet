@@ -8,7 +8,7 @@ import ./cues { CueSheet }
 import ./group { Place }
 import ./model { chains_of }
 import ./piece { Phrase, Piece, PieceError, TimedStep }
-import ./ranks
+import ./ranks { Change }
 import ./rehearsal { Break, is_before }
 import ./stage { Formation, Stage, appearances, holds_are_mutual }
 
@@ -235,6 +235,15 @@ export fn Book.breaks(self) -> List<Break> {
   claim every broken in result { broken.has_true_reason(@checked_cast(), @piece.schedule()) }
 
   rehearsal.breaks(@checked_cast(), @piece.schedule())
+}
+
+// Each step that's danced otherwise than it's written, in dance order, as far as the piece works.
+// There are none unless ranks are closed.
+export fn Book.changes(self) -> List<Change> {
+  if not @is_closing_ranks { return [] }
+
+  working = rehearsal.steps_before(@piece.schedule(), @first_break())
+  ranks.changes(@cast.in_full(), @cast.absent, working)
 }
 
 // The lines, circles and solos on a count, once its steps have been made.

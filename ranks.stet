@@ -6,19 +6,41 @@ import ./piece { TimedStep }
 import ./rehearsal
 import ./stage { Move, Stage }
 
+// A written step, and what those present do in its place.
+pub data Change {
+  step: TimedStep,
+  // This is none if the step is left out.
+  danced: Move?,
+}
+
+pub Change is Shown {
+  fn text(self) -> Text {
+    now: Text = if @danced is some(move) { "{move}" } else { "left out" }
+    "{@step.timing}: {@step.action}; now {now}"
+  }
+}
+
 // The steps that are danced without these dancers, in place of ones that work for the full cast.
 pub fn as_danced(full: Cast, absent: [Dancer], steps: [TimedStep]) -> List<TimedStep> {
-  missing = Set.of(absent)
-  var stage = Stage.new(full), danced = List<TimedStep>()
-  for step in steps {
-    if danced_move(stage, missing, step.action) is some(action) {
-      danced.push(TimedStep { ..step, action })
-    }
+  walk_through(full, absent, steps)
+    .filter_map(change => change.danced.map(action => TimedStep { ..change.step, action }))
+}
 
+// Those of the steps that are then danced otherwise than they're written.
+pub fn changes(full: Cast, absent: [Dancer], steps: [TimedStep]) -> List<Change> {
+  walk_through(full, absent, steps).filter(change => change.danced != change.step.action)
+}
+
+// What becomes of every step, even one that stays as it's written.
+fn walk_through(full: Cast, absent: [Dancer], steps: [TimedStep]) -> List<Change> {
+  missing = Set.of(absent)
+  var stage = Stage.new(full), found = List<Change>()
+  for step in steps {
+    found.push(Change { step, danced: danced_move(stage, missing, step.action) })
     _ = rehearsal.attempt(edit stage, step)
   }
 
-  danced
+  found
 }
 
 // The move that those present make in place of a written one, or none if it's left out. The stage

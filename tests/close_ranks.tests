@@ -42,6 +42,14 @@ fn Book.cued(self, dancer: Dancer) -> List<Text> {
   @cue_sheet(dancer).cues.flat_map(cue => cue.actions.map(action => "{cue.timing.count}: {action}"))
 }
 
+// Each change's count, and the move that's danced there.
+fn Book.tonight(self) -> List<Text> {
+  @changes().map(change => {
+    count = change.step.timing.count
+    if change.danced is some(move) { "{count}: {move}" } else { "{count}: left out" }
+  })
+}
+
 fn verdict(first: Break?) -> Text {
   if first is some(broken) { "{broken}" } else { "works" }
 }
@@ -54,12 +62,14 @@ test "close ranks starts off, and switching it changes no phrase" {
   expect verdict(book.set_close_ranks(false))
     == "count 2 (Opening, 2): Rami splits off and leads, but Rami is absent"
   expect not book.ranks_closed() and book.phrases() == without([]).phrases()
+  expect book.changes().is_empty()
   expect book.set_close_ranks(true) is none
   expect book == without(["Rami"])
 }
 
 test "with everyone there, the piece is danced as written" {
   book = without([])
+  expect book.changes().is_empty()
   expect List.filled_by(8, at => book.sketch(at + 1)) == [
     "line Layla, Omar, Rami, Salma, Nour",
     "line Layla, Omar; line Rami, Salma, Nour",
@@ -78,10 +88,20 @@ test "an absent soloist's solo and return are left out" {
   expect book.cue_sheets().all(sheet => sheet.cues.all(cue => cue.timing.count is not 6 | 7))
   expect book.cued("Layla")[0] == "1: Layla, Omar, Rami, Nour enter"
   expect "{book.cue_sheet("Salma")}" == "Cues for Salma\n  offstage throughout"
+  expect book.changes().map(change => "{change}") == [
+    "count 1 (Opening, 1): Layla, Omar, Rami, Salma, Nour enter; now Layla, Omar, Rami, Nour enter",
+    "count 6 (Opening, 6): Salma steps out for a solo; now left out",
+    "count 7 (Opening, 7): Salma joins behind Layla; now left out",
+  ]
 }
 
 test "a neighbor takes over an absent leader's steps, until an understudy does" {
   var book = without(["Rami"])
+  expect book.tonight() == [
+    "1: Layla, Omar, Salma, Nour enter",
+    "2: Salma splits off and leads",
+    "4: Salma closes the circle",
+  ]
   expect "{book.cue_sheet("Nour").cues[1]}".lines() == [
     "count 2 (Opening, 2): Salma splits off and leads",
     "    number 2 in Salma's line, right hand to Salma",
@@ -89,12 +109,21 @@ test "a neighbor takes over an absent leader's steps, until an understudy does" 
 
   expect book.add_dancer("Dima") is none
   expect book.swap_parts("Dima", "Rami") is none
+  expect book.changes().is_empty()
   expect book.sketch(4) == "circle Dima, Salma, Nour, Layla, Omar"
 }
 
 test "a split and a join are left out when one whole side is absent" {
   book = without(["Layla", "Omar"])
   expect book.sketch(7) == "line Rami, Nour, Salma"
+  expect book.tonight() == [
+    "1: Rami, Salma, Nour enter",
+    "2: left out",
+    "3: left out",
+    "5: Rami splits off and leads",
+    "7: Salma joins behind Nour",
+    "8: Rami's group exits",
+  ]
   expect book.cued("Salma") == [
     "1: Rami, Salma, Nour enter",
     "4: Rami closes the circle",
@@ -116,9 +145,11 @@ test "one dancer can dance the piece, and so can none" {
   var book = without(["Layla", "Omar", "Rami", "Salma"])
   expect book.sketch(each(1..8)) == "solo Nour"
   expect book.cued("Nour") == ["1: Nour enters", "8: Nour's group exits"]
+  expect book.tonight()[1..7] == List.filled_by(6, at => "{at + 2}: left out")
 
   expect book.mark_absent("Nour") is none
   expect book.formation_at(each(1..9)).offstage == troupe
+  expect book.tonight() == List.filled_by(8, at => "{at + 1}: left out")
 }
 
 // Nour is absent, and the join on 3 is rewritten so that it only works without her.
@@ -134,6 +165,7 @@ test "a step breaks if it would with everyone there" {
   (closed, first) = patched_by_hand()
   expect "{first}"
     == "count 3 (Opening, 3): Layla joins behind Salma, but Salma's left hand is holding Nour"
+  expect closed.tonight() == ["1: Layla, Omar, Rami, Salma enter"]
   expect closed.breaks().first() == first
   expect closed.sketch(2) == "line Layla, Omar; line Rami, Salma"
   expect closed.formation_at(each(3..9)) fails :broken(reported) and reported == first
@@ -149,13 +181,25 @@ test "a step breaks if it would with everyone there" {
   expect book.set_close_ranks(true) == first
 }
 
-test "a STOP line quotes the step as written, and nothing on its count is cued" {
+test "a STOP line quotes the step as written, and nothing on its count is cued or listed" {
   var book = without(["Layla"])
   var phrase = copy book.phrases()[0]
   phrase.steps.push(Step { count: 1, action: :enter(["Layla"]) })
   _ = book.replace_phrase(0, phrase)
+  expect book.changes().is_empty()
   expect "{book.cue_sheet("Omar")}".lines() == [
     "Cues for Omar",
     "  STOP at count 1 (Opening, 1): Layla enters, but Layla would be on stage twice",
   ]
+}
+
+test "changes are in dance order, and each points to where its step is written" {
+  var book = without(["Omar"])
+  var encore = opening([:enter(["Omar", "Nour"]), :circle("Omar"), :exit("Omar")])
+  encore.steps.reverse()
+  expect book.add_phrase(encore) is none
+
+  later = book.changes().filter(change => change.step.timing.phrase == 1)
+  expect later.map(change => (change.step.timing.count, change.step.index))
+    == [(9, 2), (10, 1), (11, 0)]
 }
