@@ -1,10 +1,17 @@
 // The dancers in a piece, and which of them are absent.
 
+import ./rehearsal { Break }
+
 // A dancer's name, in any script. Names are compared exactly as they're spelled.
 pub type Dancer = Text
 
-// Why a name was refused.
-pub type CastError = blank_name | already_in_cast(Dancer) | not_in_cast(Dancer)
+// Why a name, or an edit to the cast, was refused.
+pub type CastError =
+  | blank_name
+  | already_in_cast(Dancer)
+  | not_in_cast(Dancer)
+  // With ranks closed, an absent dancer can't be removed while a step breaks. This is the first.
+  | broken(Break)
 
 pub CastError is Shown {
   fn text(self) -> Text {
@@ -12,6 +19,7 @@ pub CastError is Shown {
       :blank_name => "a dancer needs a name"
       :already_in_cast(dancer) => "{dancer} is already in the cast"
       :not_in_cast(dancer) => "{dancer} isn't in the cast"
+      :broken(first) => "the piece breaks at {first}"
     }
   }
 }

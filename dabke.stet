@@ -145,23 +145,47 @@ export fn Book.add_dancer(edit self, dancer: Dancer) -> Break? fails CastError {
 
 // Takes a dancer out of the cast. If they were absent, it takes them out of the entrances too, so
 // those stay closed up. Every step that still names them breaks.
+//
+// With ranks closed, an absent dancer's steps are passed on or deleted instead, as if they alone
+// were absent. That's refused while the piece has a break, since nobody can take over from there
+// on.
 export fn Book.remove_dancer(edit self, dancer: Dancer) -> Break? fails CastError {
   spec was_absent = (old self).absent().has(dancer)
+  spec passes_on = was_absent and (old self).ranks_closed()
 
   claim if succeeds { result == @first_break() }
-  claim succeeds == (old self).dancers().has(dancer)
-  claim @dancers() == (old self).dancers().filter(other => other != dancer)
-  claim @absent() == (old self).absent().filter(other => other != dancer)
-  claim if was_absent { @piece.enters_without(old @piece, dancer) } else { @piece == old @piece }
+  claim succeeds
+    == ((old self).dancers().has(dancer)
+      and not (passes_on and (old self).first_break() is not none))
+  claim (fails :broken(_)) == (passes_on and (old self).first_break() is not none)
+  claim if fails :broken(first) { first == (old self).first_break() }
+  claim if succeeds {
+    @dancers() == (old self).dancers().filter(other => other != dancer)
+  }
+
+  claim if succeeds {
+    @absent() == (old self).absent().filter(other => other != dancer)
+  }
+
+  claim if not was_absent { @piece == old @piece }
+  claim if was_absent and not passes_on { @piece.enters_without(old @piece, dancer) }
 
   // The others were already dancing without an absent dancer, so nothing changes for them.
-  claim if was_absent {
+  claim if was_absent and not passes_on {
     model.dance_alike(@cast, @piece.schedule(), old @cast, (old @piece).schedule())
   } by {
     model.removal_changes_nothing(@cast, @piece, old @cast, old @piece, dancer)
   }
 
-  if @cast.absent.has(dancer) { @piece.drop_from_entrances(dancer) }
+  if @cast.absent.has(dancer) {
+    if @is_closing_ranks {
+      if @first_break() is some(first) { fail :broken(first) }
+      @piece.keep_only(ranks.as_danced(@cast.in_full(), [dancer], @piece.schedule()))
+    } else {
+      @piece.drop_from_entrances(dancer)
+    }
+  }
+
   @cast.remove(dancer)
   @first_break()
 }

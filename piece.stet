@@ -200,6 +200,19 @@ fn Phrase.drop_from_entrances(edit self, dancer: Dancer) {
   }
 }
 
+// Gives each of these steps its new move, where it's written, and deletes all the others.
+pub fn Piece.keep_only(edit self, steps: [TimedStep]) {
+  moves = Map.of(steps, step => ((step.timing.phrase, step.index), step.action))
+  for at, edit phrase in @phrases {
+    var kept = List<Step>()
+    for index, step in phrase.steps {
+      if moves.get((at, index)) is some(action) { kept.push(Step { count: step.count, action }) }
+    }
+
+    phrase.steps = kept
+  }
+}
+
 // Whether this step is written in the piece, and is numbered after the earlier phrases' counts.
 spec fn Piece.has_step(self, step: TimedStep) -> Bool {
   @phrases.get(step.timing.phrase) is some(phrase)

@@ -17,11 +17,13 @@ test "refusals" {
   expect "{CountError.outside_piece(25, 24)}" == "count 25 isn't in a piece of 24"
 }
 
-test "a count past a break" {
+test "a count past a break, and a removal that it stops" {
   var book = Book.new(["Omar"])
   steps: List<Step> = [Step { count: 2, action: :exit("Omar") }]
   first = book.add_phrase(Phrase { name: "Bow", length: 4, steps }) else panic("Omar never entered")
   expect "{CountError.broken(first)}"
+    == "the piece breaks at count 2 (Bow, 2): Omar's group exits, but Omar is offstage"
+  expect "{CastError.broken(first)}"
     == "the piece breaks at count 2 (Bow, 2): Omar's group exits, but Omar is offstage"
 }
 
