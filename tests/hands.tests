@@ -103,6 +103,46 @@ pub fn Hands.perform(edit self, move: Move) -> Bool {
   true
 }
 
+pub fn Hands.places(self) -> List<Place> { @cast.map(dancer => @place(dancer)) }
+
+// The same stage, once each of these dancers has stepped out and gone off.
+pub fn Hands.without(self, missing: [Dancer]) -> Hands {
+  var rest = copy self
+  for dancer in missing {
+    _ = rest.perform(:solo(dancer))
+    _ = rest.perform(:exit(dancer))
+  }
+
+  rest
+}
+
+// What's danced with ranks closed in place of a move that works here, or none if it's left out.
+pub fn Hands.as_danced(self, move: Move, missing: [Dancer]) -> Move? {
+  var after = copy self
+  expect after.perform(move)
+  if after.without(missing).places() == @without(missing).places() { return none }
+
+  match move {
+    :enter(dancers) => :enter(dancers.filter(dancer => not missing.has(dancer)))
+    :exit(dancer) if missing.has(dancer) => :exit(@back_from(@spot(dancer).leader, missing))
+    :exit(_) | :solo(_) => move
+    :split(dancer) => :split(@back_from(dancer, missing))
+    :join(tail, leader) => :join(@forward_from(tail, missing), @back_from(leader, missing))
+    :circle(leader) => :circle(@back_from(leader, missing))
+  }
+}
+
+// Follows left hands as far as someone who is present.
+fn Hands.back_from(self, dancer: Dancer, missing: [Dancer]) -> Dancer {
+  if not missing.has(dancer) { return dancer }
+  @back_from(@left(dancer) else panic("nobody behind is present"), missing)
+}
+
+fn Hands.forward_from(self, dancer: Dancer, missing: [Dancer]) -> Dancer {
+  if not missing.has(dancer) { return dancer }
+  @forward_from(@right(dancer) else panic("nobody ahead is present"), missing)
+}
+
 // Whether this reason for refusing a move is true, and is about a dancer whom the move names.
 pub fn Hands.is_stopped_by(self, move: Move, obstacle: Obstacle) -> Bool {
   named: List<Dancer> = match move {

@@ -1,11 +1,12 @@
 // Makes up pieces that work, edits them at random, and checks every count.
 
 import random
-import /cast { Dancer }
+import /cast { CastError, Dancer }
 import /cues { CueSheet }
 import /dabke { Book }
 import /group { Place }
 import /piece { Phrase, Step, TimedStep, Timing }
+import /ranks { Change }
 import /rehearsal { Break }
 import /stage { Move }
 import ./hands { Hands }
@@ -191,5 +192,129 @@ test "two dancers who swap parts swap spots on every count" (seed: Int) {
   for count in 1..=book.length() {
     renamed = lines(book, count).map(line => line.map(dancer => stand_ins.get(dancer) else dancer))
     expect lines(swapped, count) == renamed.sorted()
+  }
+}
+
+// A piece that works for the full cast, with ranks closed and anything from none to all absent.
+fn short_handed_book(edit rng: random.Rng) -> Book {
+  var book = working_book(edit rng)
+  expect book.set_close_ranks(true) is none
+  for _ in 0..rng.below(10) { expect book.mark_absent(anyone(edit rng)) is none }
+  book
+}
+
+// Dances a book with ranks closed in two models: as written with everyone there, and as it's danced
+// by those present.
+fn compare_with_closed_ranks(book: Book) {
+  (dancers, absent, sheets) = (book.dancers(), book.absent(), book.cue_sheets())
+  var everyone = copy book
+  for dancer in absent { _ = everyone.mark_present(dancer) }
+  first = everyone.set_close_ranks(false)
+  expect first?.step == compare_with_model(everyone).first()
+  expect book.first_break() == first and book.breaks() == everyone.breaks()
+  expect sheets.all(sheet => sheet.stops_at == first)
+
+  var full = Hands { cast: dancers }, short = Hands { cast: dancers, absent }
+  var changes = List<Change>(), cued = List.filled(dancers.size, List<(Int, Move)>()), count = 0
+  for at, phrase in book.phrases() {
+    for phrase_count in 1..=phrase.length {
+      count += 1
+      if first is some(broken) and broken.step.timing.count <= count {
+        expect book.formation_at(count) fails :broken(reported) and reported == broken
+        expect book.places_at(count) fails :broken(reported) and reported == broken
+        continue
+      }
+
+      timing = Timing { count, phrase: at, phrase_name: phrase.name, phrase_count }
+      for index, step in phrase.steps {
+        if step.count != phrase_count { continue }
+        danced = full.as_danced(step.action, absent)
+        expect full.perform(step.action)
+        if danced != step.action {
+          changes.push(Change { step: TimedStep { timing, index, action: step.action }, danced })
+        }
+
+        move = danced else continue
+        before = short.places()
+        expect short.perform(move)
+        for number, place in short.places() {
+          if place != before[number] { cued[number].push((count, move)) }
+        }
+      }
+
+      places = full.without(absent).places()
+      expect short.places() == places and book.places_at(count) == places
+      expect sheets.map(sheet => follow(sheet, count)) == places
+      others = lines(everyone, count).map(line => line.filter(dancer => not absent.has(dancer)))
+      expect lines(book, count) == others.filter(line => not line.is_empty()).sorted()
+    }
+  }
+
+  expect book.changes() == changes
+  for number, sheet in sheets {
+    expect sheet.cues.flat_map(cue => cue.actions.map(move => (cue.timing.count, move)))
+      == cued[number]
+  }
+}
+
+test "with ranks closed, places, cues, changes and breaks agree with the model after each edit" (
+  seed: Int,
+) {
+  var rng = random.new(seed)
+  var book = short_handed_book(edit rng)
+  compare_with_closed_ranks(book)
+  for _ in 0..3 {
+    before = copy book
+    first = apply(edit book, Edit.all[rng.below(Edit.all.size)], edit rng) catch refusal {
+      expect refusal is CastError(:broken(reported)) and reported == before.first_break()
+      expect book == before
+      continue
+    }
+
+    expect first == book.first_break()
+    compare_with_closed_ranks(book)
+  }
+}
+
+// The phrases, with these changes made by hand.
+fn rewritten(phrases: [Phrase], changes: [Change]) -> List<Phrase> {
+  var edited = copy phrases
+  for change in reverse changes.sorted_by(change => change.step.index) {
+    edit steps = edited[change.step.timing.phrase].steps
+    if change.danced is some(move) {
+      steps[change.step.index].action = move
+    } else {
+      steps.remove(change.step.index)
+    }
+  }
+
+  edited
+}
+
+test "with ranks closed, a removal writes in that dancer's changes, and nobody else notices" (
+  seed: Int,
+) {
+  var rng = random.new(seed)
+  var book = short_handed_book(edit rng)
+
+  // List each phrase's last count first, so that the listed order isn't the dance order.
+  for at, phrase in book.phrases() {
+    steps = phrase.steps.sorted_by(step => -step.count)
+    expect book.replace_phrase(at, Phrase { ..phrase, steps }) is none
+  }
+
+  for dancer in book.absent() {
+    before = copy book
+    var alone = copy book
+    for other in before.absent() {
+      if other != dancer { _ = alone.mark_present(other) }
+    }
+
+    expect book.remove_dancer(dancer) is none
+    expect book.phrases() == rewritten(before.phrases(), alone.changes())
+    expect book.cue_sheets() == before.cue_sheets().filter(sheet => sheet.dancer != dancer)
+    for count in 1..=book.length() {
+      expect book.formation_at(count).groups == before.formation_at(count).groups
+    }
   }
 }
