@@ -1,14 +1,19 @@
-//! Rehearses the sample piece. Each argument names a dancer who is absent.
+//! Rehearses the sample piece. Each argument names a dancer who is absent, except that the first
+//! may be `--close-ranks`.
 
 use rehearsal::{draw, sample_piece, Outcome};
 use std::ffi::OsString;
 use std::io::{stderr, stdout, Write};
 use std::process::ExitCode;
 
-/// Prints the formations, and then the cue sheets or else the steps that break.
-fn rehearse(absent: impl Iterator<Item = OsString>) -> Outcome<ExitCode> {
+/// Prints any changes, the formations, and then the cue sheets or else the steps that break.
+fn rehearse(args: impl Iterator<Item = OsString>) -> Outcome<ExitCode> {
     let mut book = sample_piece()?;
-    for dancer in absent {
+    let mut args = args.peekable();
+    if args.next_if(|arg| arg == "--close-ranks").is_some() {
+        book.set_close_ranks(true)?;
+    }
+    for dancer in args {
         book.mark_absent(dancer.to_str().ok_or("a name isn't valid UTF-8")?)?;
     }
 
@@ -18,6 +23,10 @@ fn rehearse(absent: impl Iterator<Item = OsString>) -> Outcome<ExitCode> {
         None => book.length()?,
     };
     let mut out = stdout().lock();
+    for change in book.changes()? {
+        writeln!(out, "{change}")?;
+    }
+
     let mut shown = String::new();
     for count in 1..=last_count {
         let picture = draw(&book.formation_at(count)?);

@@ -1,6 +1,6 @@
 use rehearsal::{draw, join, names, phrase, sample_piece, Outcome};
 use std::process::Command;
-use stet_dabke::{stet::Error::Failed, Book, CountError, Move, Obstacle};
+use stet_dabke::{stet::Error::Failed, Book, CastError, CountError, Move, Obstacle};
 
 #[test]
 fn lines_split_and_rejoin() -> Outcome {
@@ -36,6 +36,27 @@ fn a_break_points_to_the_step_to_edit() -> Outcome {
     let mut mended = book.phrases()?.remove(step.timing.phrase);
     mended.steps[step.index].action = join("Salma", "Omar");
     assert_eq!(book.replace_phrase(step.timing.phrase, &mended)?, None);
+    Ok(())
+}
+
+#[test]
+fn with_ranks_closed_a_removal_waits_until_the_piece_works() -> Outcome {
+    let mut book = sample_piece()?;
+    assert!(book.mark_absent("Yusuf")?.is_some());
+    assert_eq!(book.set_close_ranks(true)?, None);
+    assert!(book.ranks_closed()?);
+    let change = book.changes()?.remove(1);
+    assert_eq!(change.step.action, join("Yusuf", "Omar"));
+    assert_eq!(change.danced, Some(join("Salma", "Omar")));
+
+    let bow = phrase("Bow", 4, vec![(1, Move::Solo("Omar".into()))]);
+    let first = book.add_phrase(&bow)?.expect("Omar has gone off");
+    let refused = book.remove_dancer("Yusuf");
+    assert!(matches!(refused, Err(Failed(CastError::Broken(at))) if at == first));
+
+    assert_eq!(book.remove_phrase(4)?, None);
+    assert_eq!(book.remove_dancer("Yusuf")?, None);
+    assert_eq!(book.phrases()?[2].steps[0].action, join("Salma", "Omar"));
     Ok(())
 }
 
@@ -90,6 +111,36 @@ fn the_caller_prints_cue_sheets_or_breaks() -> Outcome {
     assert_eq!(breaks.status.code(), Some(1));
     let text = String::from_utf8(breaks.stdout)?;
     assert!(text.contains("count 9 (Parting, 1): Rami splits off and leads, but Rami is absent"));
+    Ok(())
+}
+
+#[test]
+fn the_caller_closes_ranks_and_prints_the_changes_first() -> Outcome {
+    let run = |args: &[&str]| {
+        Command::new(env!("CARGO_BIN_EXE_rehearsal"))
+            .args(args)
+            .output()
+    };
+
+    let closed = run(&["--close-ranks", "Rami"])?;
+    assert_eq!(closed.status.code(), Some(0));
+    let text = String::from_utf8(closed.stdout)?;
+    let expected = [
+        "count 1 (Entrance, 1): Layla, Omar, Dima, Rami, Salma, Yusuf enter; \
+         now Layla, Omar, Dima, Salma, Yusuf enter",
+        "count 9 (Parting, 1): Rami splits off and leads; now Salma splits off and leads",
+        "count 21 (Reunion, 5): Rami joins behind Layla; now Salma joins behind Layla",
+        "  1  Layla-Omar-Dima-Salma-Yusuf",
+        "  9  Layla-Omar-Dima  Salma-Yusuf",
+    ];
+    assert_eq!(text.lines().take(5).collect::<Vec<_>>(), expected);
+    assert!(text.contains("Cues for Rami\n  offstage throughout\n"));
+
+    assert_eq!(run(&["--close-ranks"])?, run(&[])?);
+
+    let late = run(&["Rami", "--close-ranks"])?;
+    assert_eq!(late.status.code(), Some(2));
+    assert_eq!(late.stderr, b"--close-ranks isn't in the cast\n");
     Ok(())
 }
 
