@@ -14,12 +14,14 @@ fn timed<T>(label: &str, work: impl FnOnce() -> T) -> T {
     result
 }
 
-#[test]
-fn a_long_line_passes_the_lead_down_hundreds_of_times() -> Outcome {
-    let line: Vec<String> = (0..DANCERS).map(|at| format!("Dancer {at}")).collect();
-    let dancer = |at: usize| line[at % DANCERS].clone();
+fn dancer(at: usize) -> String {
+    format!("Dancer {}", at % DANCERS)
+}
+
+fn festival() -> Outcome<Book> {
+    let line: Vec<String> = (0..DANCERS).map(dancer).collect();
     let mut book = Book::new(&line)?;
-    book.add_phrase(&phrase("Entrance", 8, vec![(1, Move::Enter(line.clone()))]))?;
+    book.add_phrase(&phrase("Entrance", 8, vec![(1, Move::Enter(line))]))?;
 
     // Each leader takes a solo while the others circle, and then goes to the end of the line.
     for turn in 0..PHRASES {
@@ -31,7 +33,12 @@ fn a_long_line_passes_the_lead_down_hundreds_of_times() -> Outcome {
         ];
         assert_eq!(book.add_phrase(&phrase("Turn", 8, steps))?, None);
     }
+    Ok(book)
+}
 
+#[test]
+fn a_long_line_passes_the_lead_down_hundreds_of_times() -> Outcome {
+    let book = festival()?;
     assert_eq!(timed("recheck", || book.first_break())?, None);
     let end = book.length()?;
     let places = timed("places", || book.places_at(end))?;
@@ -42,5 +49,41 @@ fn a_long_line_passes_the_lead_down_hundreds_of_times() -> Outcome {
     let sheets = timed("all cue sheets", || book.cue_sheets())?;
     let last_cues = sheets.iter().map(|sheet| &sheet.cues.last().unwrap().place);
     assert!(last_cues.eq(&places));
+    Ok(())
+}
+
+#[test]
+fn it_closes_ranks_with_few_or_nearly_all_absent() -> Outcome {
+    let mut book = festival()?;
+    assert_eq!(book.set_close_ranks(true)?, None);
+    let end = book.length()?;
+    for missing in [3, DANCERS - 2] {
+        println!("with ranks closed and {missing} absent");
+        let absent: Vec<String> = (0..missing).map(dancer).collect();
+        for name in &absent {
+            assert_eq!(book.mark_absent(name)?, None);
+        }
+
+        assert_eq!(timed("recheck", || book.first_break())?, None);
+        let places = timed("places", || book.places_at(end))?;
+        let mut rotated: Vec<String> = (PHRASES..PHRASES + DANCERS).map(dancer).collect();
+        rotated.retain(|name| !absent.contains(name));
+        assert_eq!(book.formation_at(end)?.groups[0].dancers, rotated);
+
+        let changes = timed("changes", || book.changes())?;
+        assert_eq!(changes[1].step.action, Move::Solo(dancer(0)));
+        assert_eq!(changes[1].danced, None);
+
+        let sheets = timed("all cue sheets", || book.cue_sheets())?;
+        assert!(sheets[..missing].iter().all(|sheet| sheet.cues.is_empty()));
+        let last_cues = sheets[missing..]
+            .iter()
+            .map(|sheet| &sheet.cues.last().unwrap().place);
+        assert!(last_cues.eq(&places[missing..]));
+    }
+
+    let sheets = book.cue_sheets()?;
+    assert_eq!(timed("removal", || book.remove_dancer(&dancer(0)))?, None);
+    assert!(book.cue_sheets()? == sheets[1..]);
     Ok(())
 }
