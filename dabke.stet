@@ -396,6 +396,8 @@ type Script {
   // since those present might be able to make that step.
   cut_short_by: Break?,
 }
+  claim piece.in_dance_order(@steps)
+  claim every step in @steps { is_before(step.timing.count, @cut_short_by) }
 
 fn Book.script(self) -> Script {
   if not @is_closing_ranks {

@@ -1,7 +1,7 @@
 // The dance in plain terms, for claims to compare the library with. None of this is built, and it
 // has to stay apart from the code that it judges, so that one slip can't change both.
 
-part proofs/absence, proofs/removal
+part proofs/absence, proofs/chains, proofs/ranks, proofs/removal
 
 import ./cast { Cast, Dancer }
 import ./group { Group, Place }
@@ -135,6 +135,98 @@ pub spec fn after_solo(chains: [Chain], dancer: Dancer) -> List<Chain>? {
   if dancers.size == 0 { return none }
   rest = Chain { is_circle: chains[index].is_circle and dancers.size > 1, dancers }
   chains.with_item_at(index, rest) + [line([dancer])]
+}
+
+// Those of these dancers who are present, in order.
+pub spec fn others(dancers: [Dancer], absent: [Dancer]) -> List<Dancer> {
+  dancers.filter(dancer => not absent.has(dancer))
+}
+
+// The dancer's chain, or none if they're offstage.
+pub spec fn chain_of(chains: [Chain], dancer: Dancer) -> Chain? {
+  index = chain_with(chains, dancer) else return none
+  chains[index]
+}
+
+// Whether everyone who is present has the chain that they have on the full cast's stage, less those
+// who are absent, and nobody else is on stage.
+pub spec fn has_closed_ranks(few: [Chain], many: [Chain], absent: [Dancer]) -> Bool {
+  every dancer: Dancer {
+    if not absent.has(dancer) and chain_of(many, dancer) is some(chain) {
+      chain_of(few, dancer) == closed_up(chain, absent)
+    } else {
+      chain_of(few, dancer) is none
+    }
+  }
+}
+
+spec fn closed_up(chain: Chain, absent: [Dancer]) -> Chain {
+  dancers = others(chain.dancers, absent)
+  Chain { is_circle: chain.is_circle and dancers.size > 1, dancers }
+}
+
+// With ranks closed, the steps that are danced in place of these, which work for the full cast.
+pub spec fn danced_steps(full: Cast, absent: [Dancer], steps: [TimedStep]) -> List<TimedStep> {
+  last = steps.last() else return []
+  earlier = steps[..steps.size - 1]
+  before = danced_steps(full, absent, earlier)
+  proof steps_keep_sound(full, earlier)
+  action = danced_move(after_steps(full, earlier), absent, last.action) else return before
+  before + [TimedStep { ..last, action }]
+}
+
+// What a move on the full cast's stage becomes with ranks closed, or none if it's left out.
+pub spec fn danced_move(chains: [Chain], absent: [Dancer], move: Move) -> Move? {
+  require names_fit(chains)
+
+  match move {
+    :enter(dancers) => {
+      present = others(dancers, absent)
+      if present.size > 0 { :enter(present) } else { none }
+    }
+    :exit(dancer) => {
+      first = try present_with(chains, absent, dancer).first()
+      :exit(if absent.has(dancer) { first } else { dancer })
+    }
+    :split(dancer) => {
+      chain = try chain_of(chains, dancer)
+      at = try chain.dancers.find(dancer)
+      (ahead, behind) = (others(chain.dancers[..at], absent), others(chain.dancers[at..], absent))
+      if chain.is_circle {
+        if ahead.size + behind.size > 1 { :split((behind + ahead)[0]) } else { none }
+      } else {
+        if ahead.size > 0 and behind.size > 0 { :split(behind[0]) } else { none }
+      }
+    }
+    :join(tail, leader) => {
+      last = try present_with(chains, absent, tail).last()
+      :join(last, try present_with(chains, absent, leader).first())
+    }
+    :circle(leader) => {
+      present = present_with(chains, absent, leader)
+      if present.size > 1 { :circle(present[0]) } else { none }
+    }
+    :solo(dancer) => {
+      if not absent.has(dancer) and present_with(chains, absent, dancer).size > 1 {
+        move
+      } else {
+        none
+      }
+    }
+  }
+}
+
+// A proof's names may be of any length, but those in a Move may not.
+pub spec fn names_fit(chains: [Chain]) -> Bool {
+  every chain in chains {
+    every dancer in chain.dancers { dancer.size <= Size.max_items() }
+  }
+}
+
+// Those who are present in the dancer's chain, leader first.
+spec fn present_with(chains: [Chain], absent: [Dancer], dancer: Dancer) -> List<Dancer> {
+  chain = chain_of(chains, dancer) else return []
+  others(chain.dancers, absent)
 }
 
 // A Place, as a proof can hold it.

@@ -2,6 +2,7 @@
 
 import ./cast { Cast, Dancer }
 import ./group { Group }
+import ./model { after_steps, others }
 import ./piece { TimedStep }
 import ./rehearsal
 import ./stage { Move, Stage }
@@ -22,6 +23,8 @@ pub Change is Shown {
 
 // The steps that are danced without these dancers, in place of ones that work for the full cast.
 pub fn as_danced(full: Cast, absent: [Dancer], steps: [TimedStep]) -> List<TimedStep> {
+  claim result == model.danced_steps(full, absent, steps)
+
   walk_through(full, absent, steps)
     .filter_map(change => change.danced.map(action => TimedStep { ..change.step, action }))
 }
@@ -31,11 +34,25 @@ pub fn changes(full: Cast, absent: [Dancer], steps: [TimedStep]) -> List<Change>
   walk_through(full, absent, steps).filter(change => change.danced != change.step.action)
 }
 
+// Each step, with the move that the model dances in its place.
+pub spec fn fates(full: Cast, absent: [Dancer], steps: [TimedStep]) -> List<Change> {
+  step = steps.last() else return []
+  earlier = steps[..steps.size - 1]
+  proof model.steps_keep_sound(full, earlier)
+  danced = model.danced_move(after_steps(full, earlier), absent, step.action)
+  fates(full, absent, earlier) + [Change { step, danced }]
+}
+
 // What becomes of every step, even one that stays as it's written.
 fn walk_through(full: Cast, absent: [Dancer], steps: [TimedStep]) -> List<Change> {
+  claim result == fates(full, absent, steps)
+
   missing = Set.of(absent)
   var stage = Stage.new(full), found = List<Change>()
-  for step in steps {
+  for at, step in steps {
+    invariant stage.cast == full and stage.chains() == after_steps(full, steps[..at])
+    invariant found == fates(full, absent, steps[..at])
+
     found.push(Change { step, danced: danced_move(stage, missing, step.action) })
     _ = rehearsal.attempt(edit stage, step)
   }
@@ -46,6 +63,8 @@ fn walk_through(full: Cast, absent: [Dancer], steps: [TimedStep]) -> List<Change
 // The move that those present make in place of a written one, or none if it's left out. The stage
 // is the full cast's, just before a move that works there.
 fn danced_move(stage: Stage, absent: Set<Dancer>, move: Move) -> Move? {
+  claim result == model.danced_move(stage.chains(), absent.keys(), move)
+
   match move {
     :enter(dancers) => {
       present = dancers.filter(dancer => not absent.has(dancer))

@@ -30,10 +30,6 @@ pub spec fn is_closed_up(few: [Chain], many: [Chain], absent: [Dancer]) -> Bool 
   }
 }
 
-spec fn others(dancers: [Dancer], absent: [Dancer]) -> List<Dancer> {
-  dancers.filter(dancer => not absent.has(dancer))
-}
-
 // The same, of the stages after a move, if it can be made on both.
 spec fn stays_closed_up(few: List<Chain>?, many: List<Chain>?, absent: [Dancer]) -> Bool {
   if few is some(short) and many is some(full) { is_closed_up(short, full, absent) } else { true }
