@@ -264,6 +264,16 @@ export fn Book.breaks(self) -> List<Break> {
 // Each step that's danced otherwise than it's written, in dance order, as far as the piece works.
 // There are none unless ranks are closed.
 export fn Book.changes(self) -> List<Change> {
+  claim if not @ranks_closed() { result.is_empty() }
+  claim if @ranks_closed() {
+    result
+      == ranks.fates(
+        @checked_cast(),
+        @absent(),
+        rehearsal.steps_before(@piece.schedule(), @first_break()),
+      ).filter(change => change.danced != change.step.action)
+  }
+
   if not @is_closing_ranks { return [] }
 
   working = rehearsal.steps_before(@piece.schedule(), @first_break())
@@ -273,9 +283,12 @@ export fn Book.changes(self) -> List<Change> {
 // The lines, circles and solos on a count, once its steps have been made.
 export fn Book.formation_at(self, count: Int) -> Formation fails CountError {
   // There's one on each count before the first break, and it's where the steps so far lead.
-  claim succeeds == (1 <= count <= @length() and is_before(count, @first_break()))
+  claim if @first_break() returns first {
+    succeeds == (1 <= count <= @length() and is_before(count, first))
+  }
+
   claim (fails :outside_piece(_, _)) == (count < 1 or count > @length())
-  claim if fails :broken(first) { first.step == @first_break()?.step }
+  claim if @first_break() returns expected and fails :broken(first) { first.step == expected?.step }
   claim if fails :broken(first) { first.has_true_reason(@checked_cast(), @piece.schedule()) }
   claim if succeeds {
     chains_of(result.groups) == model.after_steps(@cast, model.up_to(@script().steps, count))
@@ -303,9 +316,12 @@ export fn Book.formation_at(self, count: Int) -> Formation fails CountError {
 // Everyone's place and neighbors on a count, once its steps have been made, in the cast's order.
 export fn Book.places_at(self, count: Int) -> List<Place> fails CountError {
   // These are the places in that count's formation.
-  claim succeeds == (1 <= count <= @length() and is_before(count, @first_break()))
+  claim if @first_break() returns first {
+    succeeds == (1 <= count <= @length() and is_before(count, first))
+  }
+
   claim (fails :outside_piece(_, _)) == (count < 1 or count > @length())
-  claim if fails :broken(first) { first.step == @first_break()?.step }
+  claim if @first_break() returns expected and fails :broken(first) { first.step == expected?.step }
   claim if fails :broken(first) { first.has_true_reason(@checked_cast(), @piece.schedule()) }
   claim if succeeds {
     result.map(place => model.position_of(place))
@@ -358,6 +374,17 @@ pub proof fn cues_lead_to_places(book: Book, count: Int) {
   claim if book.places_at(count) returns places {
     book.cue_sheets().map(sheet => cues.follow(sheet.cues, sheet.dancer, count)) == places
   }
+
+  if book.places_at(count) returns places
+      and book.cue_sheets() returns sheets
+      and book.script() returns script {
+    prove every at, sheet in sheets { sheet.is_for(book.cast, script.steps, book.dancers()[at]) }
+    prove every sheet in sheets { is_before(count, sheet.stops_at) }
+    prove every at, sheet in sheets {
+      model.position_of(cues.follow(sheet.cues, sheet.dancer, count))
+        == model.position_of(places[at])
+    }
+  }
 }
 
 // With close ranks off, however many more dancers are absent, the others keep their groups and
@@ -374,7 +401,42 @@ pub proof fn absences_keep_order(full: Book, short: Book, count: Int) {
   }
 }
 
+// With ranks closed, no absence breaks a piece, and those present have the groups and the order
+// that they'd have with everyone there.
+pub proof fn closed_ranks_follow_the_full_cast(full: Book, short: Book, count: Int) {
+  require short.dancers() == full.dancers(), short.phrases() == full.phrases()
+  require short.ranks_closed(), not full.ranks_closed(), full.absent().is_empty()
+
+  claim short.first_break() == full.first_break() and short.breaks() == full.breaks()
+  claim if full.formation_at(count) returns before and short.formation_at(count) returns after {
+    model.has_closed_ranks(chains_of(after.groups), chains_of(before.groups), short.absent())
+  } by {
+    steps = short.piece.schedule()
+    working = rehearsal.steps_before(steps, short.first_break())
+    prove steps == full.piece.schedule() and short.checked_cast() == full.checked_cast()
+    if short.first_break() is some(first) {
+      rehearsal.up_to_is_prefix(steps, first.step.timing.count - 1)
+      rehearsal.up_to_twice(steps, first.step.timing.count - 1, count)
+    }
+
+    rehearsal.earlier_steps_work(full.cast, steps, count)
+    model.danced_up_to(full.cast, short.absent(), working, count)
+    model.ranks_close(full.cast, short.cast, short.absent(), model.up_to(steps, count))
+  }
+}
+
 fn Book.stage_at(self, count: Int) -> Stage fails CountError {
+  spec broken = model.broken_steps(@checked_cast(), @piece.schedule())
+
+  claim succeeds
+    == (1 <= count <= @length() and (broken.is_empty() or count < broken[0].timing.count))
+  claim (fails :outside_piece(_, _)) == (count < 1 or count > @length())
+  claim if fails :broken(first) { first.step == broken.first() }
+  claim if fails :broken(first) { first.has_true_reason(@checked_cast(), @piece.schedule()) }
+  claim if succeeds {
+    rehearsal.has_danced(result, @cast, model.up_to(@script().steps, count))
+  }
+
   if not (1 <= count <= @length()) { fail :outside_piece(count, @length()) }
   script = @script()
   if script.cut_short_by is some(first) and first.step.timing.count <= count { fail :broken(first) }
@@ -400,16 +462,57 @@ type Script {
   claim every step in @steps { is_before(step.timing.count, @cut_short_by) }
 
 fn Book.script(self) -> Script {
+  claim if not @ranks_closed() {
+    result.steps == @piece.schedule() and result.cut_short_by is none
+  }
+
+  claim if @ranks_closed() {
+    result.cut_short_by == @first_break()
+      and result.steps == model.danced_steps(
+        @checked_cast(),
+        @absent(),
+        rehearsal.steps_before(@piece.schedule(), @first_break()),
+      )
+  }
+
+  // Every step as danced is a legal move for those present, and names nobody who is absent.
+  claim if @ranks_closed() { model.broken_steps(@cast, result.steps).is_empty() }
+  claim if @ranks_closed() {
+    every step in result.steps {
+      every dancer in @absent() { not model.is_named_in(dancer, step.action) }
+    }
+  }
+
   if not @is_closing_ranks {
     return Script { steps: @piece.schedule(), cut_short_by: none }
   }
 
   first = @first_break()
   working = rehearsal.steps_before(@piece.schedule(), first)
+  proof {
+    if first is some(broken) {
+      rehearsal.earlier_steps_work(@checked_cast(), @piece.schedule(), broken.step.timing.count - 1)
+      rehearsal.up_to_is_prefix(@piece.schedule(), broken.step.timing.count - 1)
+    }
+
+    model.danced_steps_keep_time(@checked_cast(), @absent(), working)
+    model.danced_steps_name_no_absentee(@checked_cast(), @absent(), working)
+    model.ranks_close(@checked_cast(), @cast, @absent(), working)
+  }
+
   Script { steps: ranks.as_danced(@cast.in_full(), @cast.absent, working), cut_short_by: first }
 }
 
 fn Script.sheet(self, cast: Cast, dancer: Dancer) -> CueSheet {
+  proved require @cut_short_by is none or model.broken_steps(cast, @steps).is_empty()
+
+  claim result.is_for(cast, @steps, dancer)
+  claim if @cut_short_by is none {
+    result.stops_at_first_break(cast, @steps)
+  } else {
+    result.stops_at == @cut_short_by
+  }
+
   var sheet = cues.sheet(cast, @steps, dancer)
   if @cut_short_by is some(first) { sheet.stops_at = first }
   sheet

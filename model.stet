@@ -35,7 +35,7 @@ pub spec fn after_steps(cast: Cast, steps: [TimedStep]) -> List<Chain> {
   after_move(cast, before, last.action) else before
 }
 
-// The steps that are left out, in order.
+// The steps that can't be made, in order.
 pub spec fn broken_steps(cast: Cast, steps: [TimedStep]) -> List<TimedStep> {
   last = steps.last() else return []
   earlier = steps[..steps.size - 1]
@@ -214,6 +214,11 @@ pub spec fn danced_move(chains: [Chain], absent: [Dancer], move: Move) -> Move? 
       }
     }
   }
+}
+
+// Whether a move names this dancer.
+pub spec fn is_named_in(dancer: Dancer, move: Move) -> Bool {
+  needs_on_stage(move, dancer) or (move is :enter(dancers) and dancers.has(dancer))
 }
 
 // A proof's names may be of any length, but those in a Move may not.

@@ -25,12 +25,15 @@ pub Change is Shown {
 pub fn as_danced(full: Cast, absent: [Dancer], steps: [TimedStep]) -> List<TimedStep> {
   claim result == model.danced_steps(full, absent, steps)
 
+  proof fates_are_danced(full, absent, steps)
   walk_through(full, absent, steps)
     .filter_map(change => change.danced.map(action => TimedStep { ..change.step, action }))
 }
 
 // Those of the steps that are then danced otherwise than they're written.
 pub fn changes(full: Cast, absent: [Dancer], steps: [TimedStep]) -> List<Change> {
+  claim result == fates(full, absent, steps).filter(change => change.danced != change.step.action)
+
   walk_through(full, absent, steps).filter(change => change.danced != change.step.action)
 }
 
@@ -43,6 +46,14 @@ pub spec fn fates(full: Cast, absent: [Dancer], steps: [TimedStep]) -> List<Chan
   fates(full, absent, earlier) + [Change { step, danced }]
 }
 
+proof fn fates_are_danced(full: Cast, absent: [Dancer], steps: [TimedStep]) {
+  claim model.danced_steps(full, absent, steps)
+    == fates(full, absent, steps)
+      .filter_map(change => change.danced.map(action => TimedStep { ..change.step, action }))
+
+  if steps.size > 0 { fates_are_danced(full, absent, steps[..steps.size - 1]) }
+}
+
 // What becomes of every step, even one that stays as it's written.
 fn walk_through(full: Cast, absent: [Dancer], steps: [TimedStep]) -> List<Change> {
   claim result == fates(full, absent, steps)
@@ -53,6 +64,12 @@ fn walk_through(full: Cast, absent: [Dancer], steps: [TimedStep]) -> List<Change
     invariant stage.cast == full and stage.chains() == after_steps(full, steps[..at])
     invariant found == fates(full, absent, steps[..at])
 
+    proof {
+      model.steps_keep_sound(full, steps[..at])
+      model.same_absences(stage.chains(), absent, missing.keys(), step.action)
+    }
+
+    prove steps[..at + 1][..at] == steps[..at]
     found.push(Change { step, danced: danced_move(stage, missing, step.action) })
     _ = rehearsal.attempt(edit stage, step)
   }
@@ -63,11 +80,15 @@ fn walk_through(full: Cast, absent: [Dancer], steps: [TimedStep]) -> List<Change
 // The move that those present make in place of a written one, or none if it's left out. The stage
 // is the full cast's, just before a move that works there.
 fn danced_move(stage: Stage, absent: Set<Dancer>, move: Move) -> Move? {
+  proved require model.is_sound(stage.chains())
+
   claim result == model.danced_move(stage.chains(), absent.keys(), move)
 
+  proof model.one_chain_each(stage.chains())
   match move {
     :enter(dancers) => {
       present = dancers.filter(dancer => not absent.has(dancer))
+      prove present == others(dancers, absent.keys())
       if present.is_empty() { none } else { :enter(present) }
     }
     :exit(dancer) => {
@@ -101,7 +122,18 @@ fn danced_move(stage: Stage, absent: Set<Dancer>, move: Move) -> Move? {
 // Who lets go when a group splits at this index, or none if it parts no two present dancers.
 fn leader_after_split(group: Group, at: Size, absent: Set<Dancer>) -> Dancer? {
   require at < group.dancers.size
+  proved require every dancer in group.dancers { group.dancers.count_of(dancer) == 1 }
 
+  spec front = others(group.dancers[..at], absent.keys())
+  spec back = others(group.dancers[at..], absent.keys())
+  claim result
+    == if group.shape == :circle {
+      if front.size + back.size > 1 { (back + front).first() } else { none }
+    } else {
+      if front.size > 0 { back.first() } else { none }
+    }
+
+  prove others(group.dancers, absent.keys()) == front + back
   ahead = first_present(group.dancers[..at], absent)
   behind = first_present(group.dancers[at..], absent)
   if group.shape != :circle {
@@ -113,14 +145,22 @@ fn leader_after_split(group: Group, at: Size, absent: Set<Dancer>) -> Dancer? {
 }
 
 fn first_present(dancers: [Dancer], absent: Set<Dancer>) -> Dancer? {
+  claim result == others(dancers, absent.keys()).first()
+
   dancers.first_where(dancer => not absent.has(dancer))
 }
 
 fn last_present(dancers: [Dancer], absent: Set<Dancer>) -> Dancer? {
+  claim result == others(dancers, absent.keys()).last()
+
   dancers.last_where(dancer => not absent.has(dancer))
 }
 
 // Whether anyone else in the dancer's group is present.
 fn has_company(dancer: Dancer, group: Group, absent: Set<Dancer>) -> Bool {
+  claim if group.dancers.count_of(dancer) == 1 and not absent.has(dancer) {
+    result == (others(group.dancers, absent.keys()).size > 1)
+  }
+
   group.dancers.any(other => other != dancer and not absent.has(other))
 }

@@ -29,7 +29,8 @@ pub spec fn is_before(count: Int, first_break: Break?) -> Bool {
 
 // The steps that come before this break's count, if there is one.
 pub fn steps_before(steps: [TimedStep], first_break: Break?) -> List<TimedStep> {
-  claim result == steps.filter(step => is_before(step.timing.count, first_break))
+  claim result
+    == if first_break is some(first) { up_to(steps, first.step.timing.count - 1) } else { steps }
 
   first = first_break else return steps
   steps.filter(step => step.timing.count < first.step.timing.count)

@@ -2,7 +2,7 @@
 
 part of model
 
-spec fn is_sound(chains: [Chain]) -> Bool { are_apart(chains) and names_fit(chains) }
+pub spec fn is_sound(chains: [Chain]) -> Bool { are_apart(chains) and names_fit(chains) }
 
 // Whether nobody is on stage twice.
 spec fn are_apart(chains: [Chain]) -> Bool {
@@ -48,7 +48,7 @@ proof fn moves_keep_sound(cast: Cast, chains: [Chain], move: Move) {
 }
 
 // Everyone in a chain is there once, and is in no other.
-proof fn one_chain_each(chains: [Chain]) {
+pub proof fn one_chain_each(chains: [Chain]) {
   require is_sound(chains)
 
   claim every index, chain in chains {

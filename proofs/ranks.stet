@@ -293,3 +293,87 @@ proof fn chain_closes_up(few: [Chain], many: [Chain], absent: [Dancer], dancer: 
 
   all_are_formed(many)
 }
+
+// Each step as danced is a written one with another move, so they're still in order.
+pub proof fn danced_steps_keep_time(full: Cast, absent: [Dancer], steps: [TimedStep]) {
+  require in_dance_order(steps)
+
+  spec danced = danced_steps(full, absent, steps)
+  claim has_timings_of(steps, danced) and in_dance_order(danced)
+
+  if steps.size > 0 {
+    danced_steps_keep_time(full, absent, steps[..steps.size - 1])
+  }
+}
+
+pub proof fn danced_steps_name_no_absentee(full: Cast, absent: [Dancer], steps: [TimedStep]) {
+  claim every step in danced_steps(full, absent, steps) {
+    every dancer in absent { not is_named_in(dancer, step.action) }
+  }
+
+  if steps.last() is some(last) {
+    earlier = steps[..steps.size - 1]
+    danced_steps_name_no_absentee(full, absent, earlier)
+    steps_keep_sound(full, earlier)
+    danced_move_names_no_absentee(after_steps(full, earlier), absent, last.action)
+  }
+}
+
+proof fn danced_move_names_no_absentee(chains: [Chain], absent: [Dancer], move: Move) {
+  require names_fit(chains)
+
+  claim if danced_move(chains, absent, move) is some(danced) {
+    every dancer in absent { not is_named_in(dancer, danced) }
+  }
+}
+
+// How a step is danced doesn't depend on the steps after it.
+pub proof fn danced_up_to(full: Cast, absent: [Dancer], steps: [TimedStep], count: Int) {
+  require in_dance_order(steps)
+
+  claim up_to(danced_steps(full, absent, steps), count)
+    == danced_steps(full, absent, up_to(steps, count))
+
+  if steps.last() is some(last) {
+    if last.timing.count <= count {
+      danced_steps_keep_time(full, absent, steps)
+      prove up_to(steps, count) == steps
+      prove every step in danced_steps(full, absent, steps) { step.timing.count <= count }
+    } else {
+      danced_up_to(full, absent, steps[..steps.size - 1], count)
+      prove up_to(steps, count) == up_to(steps[..steps.size - 1], count)
+    }
+  }
+}
+
+// It doesn't matter how those who are absent are listed.
+pub proof fn same_absences(chains: [Chain], absent: [Dancer], listed: [Dancer], move: Move) {
+  require names_fit(chains),
+    absent.all(dancer => listed.has(dancer)),
+    listed.all(dancer => absent.has(dancer))
+
+  claim danced_move(chains, absent, move) == danced_move(chains, listed, move)
+
+  match move {
+    :enter(dancers) => same_others(dancers, absent, listed)
+    :join(tail, leader) => {
+      if chain_of(chains, tail) is some(chain) { same_others(chain.dancers, absent, listed) }
+      if chain_of(chains, leader) is some(chain) { same_others(chain.dancers, absent, listed) }
+    }
+    :split(dancer) => {
+      if chain_of(chains, dancer) is some(chain) and chain.dancers.find(dancer) is some(at) {
+        same_others(chain.dancers[..at], absent, listed)
+        same_others(chain.dancers[at..], absent, listed)
+      }
+    }
+    :exit(dancer) | :circle(dancer) | :solo(dancer) => {
+      if chain_of(chains, dancer) is some(chain) { same_others(chain.dancers, absent, listed) }
+    }
+  }
+}
+
+proof fn same_others(dancers: [Dancer], absent: [Dancer], listed: [Dancer]) {
+  require absent.all(dancer => listed.has(dancer)), listed.all(dancer => absent.has(dancer))
+
+  claim others(dancers, absent) == others(dancers, listed)
+}

@@ -34,3 +34,26 @@ proof fn later_breaks_are_later_steps(cast: Cast, steps: [TimedStep], done: Int)
     later_breaks_are_later_steps(cast, steps[..steps.size - 1], done)
   }
 }
+
+// The steps up to a count all work, if it comes before the first break.
+pub proof fn earlier_steps_work(cast: Cast, steps: [TimedStep], count: Int) {
+  require in_dance_order(steps)
+  require if broken_steps(cast, steps).first() is some(first) { count < first.timing.count }
+
+  claim broken_steps(cast, up_to(steps, count)).is_empty()
+
+  made = up_to(steps, count).size
+  up_to_is_prefix(steps, count)
+  if not broken_steps(cast, steps[..made]).is_empty() {
+    first_break_stays(cast, steps, made)
+    later_breaks_are_later_steps(cast, steps[..made], 0)
+  }
+}
+
+pub proof fn up_to_twice(steps: [TimedStep], later: Int, count: Int) {
+  require count <= later
+
+  claim up_to(up_to(steps, later), count) == up_to(steps, count)
+
+  if steps.size > 0 { up_to_twice(steps[..steps.size - 1], later, count) }
+}

@@ -43,7 +43,7 @@ pub spec fn is_removal(cast: Cast, old_cast: Cast, dancer: Dancer) -> Bool {
     and cast.absent == old_cast.absent.filter(other => other != dancer)
 }
 
-spec fn has_timings_of(steps: [TimedStep], wanted: [TimedStep]) -> Bool {
+pub spec fn has_timings_of(steps: [TimedStep], wanted: [TimedStep]) -> Bool {
   every step in wanted {
     any other in steps { other.timing == step.timing and other.index == step.index }
   }
