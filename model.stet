@@ -63,6 +63,13 @@ pub spec fn are_timed_alike(steps: [TimedStep], others: [TimedStep]) -> Bool {
   }
 }
 
+// Whether these are the same moves on the same counts, wherever their phrases list them.
+pub spec fn are_same_moves(steps: [TimedStep], others: [TimedStep]) -> Bool {
+  steps.size == others.size and every at, step in steps {
+    step.timing == others[at].timing and step.action == others[at].action
+  }
+}
+
 // The moves on this count that change a dancer's place, in order.
 pub spec fn moves_for(cast: Cast, steps: [TimedStep], dancer: Dancer, count: Int) -> List<Move> {
   last = steps.last() else return []

@@ -1,6 +1,9 @@
 // A piece as it's written: phrases of steps on numbered counts. The steps needn't work yet.
 
+part proofs/rewriting
+
 import ./cast { Dancer }
+import ./model
 import ./stage { Move }
 
 pub data Step {
@@ -200,12 +203,56 @@ fn Phrase.drop_from_entrances(edit self, dancer: Dancer) {
   }
 }
 
+// Whether this is the earlier piece with just these steps left, and no other change than their
+// moves.
+pub spec fn Piece.keeps_only(self, earlier: Piece, kept: [TimedStep]) -> Bool {
+  @phrases.size == earlier.phrases.size
+    and every at, phrase in @phrases { phrase.keeps_only(earlier.phrases[at], at, kept) }
+}
+
+spec fn Phrase.keeps_only(self, earlier: Phrase, at: Int, kept: [TimedStep]) -> Bool {
+  @name == earlier.name
+    and @length == earlier.length
+    and @steps == kept_steps(earlier.steps, at, kept)
+}
+
+// Those of a phrase's steps that are kept, in their listed order and on their own counts.
+spec fn kept_steps(written: [Step], phrase: Int, kept: [TimedStep]) -> List<Step> {
+  last = written.last() else return []
+  earlier = kept_steps(written[..written.size - 1], phrase, kept)
+  action = move_at(kept, phrase, written.size - 1) else return earlier
+  earlier + [Step { count: last.count, action }]
+}
+
+spec fn move_at(steps: [TimedStep], phrase: Int, index: Int) -> Move? {
+  last = steps.last() else return none
+  if last.timing.phrase == phrase and last.index == index { return last.action }
+  move_at(steps[..steps.size - 1], phrase, index)
+}
+
 // Gives each of these steps its new move, where it's written, and deletes all the others.
 pub fn Piece.keep_only(edit self, steps: [TimedStep]) {
-  moves = Map.of(steps, step => ((step.timing.phrase, step.index), step.action))
+  claim @keeps_only(old self, steps)
+
+  var moves = Map<(Size, Size), Move>()
+  for done, step in steps {
+    invariant every at: Size, index: Size {
+      moves.get((at, index)) == move_at(steps[..done], at, index)
+    }
+
+    moves[(step.timing.phrase, step.index)] = step.action
+  }
+
   for at, edit phrase in @phrases {
+    invariant @phrases.size == old @phrases.size
+    invariant every done in 0..at { @phrases[done].keeps_only((old @phrases)[done], done, steps) }
+    invariant every rest in at..@phrases.size { @phrases[rest] == (old @phrases)[rest] }
+
     var kept = List<Step>()
     for index, step in phrase.steps {
+      invariant kept == kept_steps(phrase.steps[..index], at, steps)
+      invariant every other in kept { 1 <= other.count <= phrase.length }
+
       if moves.get((at, index)) is some(action) { kept.push(Step { count: step.count, action }) }
     }
 

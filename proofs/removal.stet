@@ -50,7 +50,7 @@ pub spec fn has_timings_of(steps: [TimedStep], wanted: [TimedStep]) -> Bool {
 }
 
 // There's only one way to put the same steps in order.
-proof fn same_steps_line_up(steps: [TimedStep], old_steps: [TimedStep]) {
+pub proof fn same_steps_line_up(steps: [TimedStep], old_steps: [TimedStep]) {
   require in_dance_order(steps), in_dance_order(old_steps)
   require has_timings_of(steps, old_steps), has_timings_of(old_steps, steps)
 
