@@ -1,7 +1,7 @@
 // The dance in plain terms, for claims to compare the library with. None of this is built, and it
 // has to stay apart from the code that it judges, so that one slip can't change both.
 
-part proofs/absence, proofs/chains, proofs/ranks, proofs/removal
+part proofs/absence, proofs/chains, proofs/passing_on, proofs/ranks, proofs/removal
 
 import ./cast { Cast, Dancer }
 import ./group { Group, Place }

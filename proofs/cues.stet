@@ -104,3 +104,115 @@ proof fn sheet_stops(cues: [Cue], cast: Cast, steps: [TimedStep], dancer: Dancer
     }
   }
 }
+
+// The same moves make the same cues.
+pub proof fn same_moves_make_same_sheet(
+  sheet: CueSheet,
+  cast: Cast,
+  steps: [TimedStep],
+  other: CueSheet,
+  other_cast: Cast,
+  other_steps: [TimedStep],
+  dancer: Dancer,
+) {
+  require model.are_same_moves(steps, other_steps), model.casts_agree(cast, other_cast, other_steps)
+  require in_dance_order(steps), in_dance_order(other_steps)
+  require sheet.is_for(cast, steps, dancer), other.is_for(other_cast, other_steps, dancer)
+  require sheet.stops_at is none, other.stops_at is none
+
+  claim sheet == other
+
+  prove every cue in sheet.cues { other.cues.has(cue) } by {
+    model.same_moves_cue_alike(cast, steps, other_cast, other_steps, dancer, cue.timing.count)
+    model.same_moves_up_to(cast, steps, other_cast, other_steps, cue.timing.count)
+    cue_is_on_both(sheet.cues, cast, steps, other.cues, other_cast, other_steps, dancer, cue)
+  }
+
+  prove every cue in other.cues { sheet.cues.has(cue) } by {
+    model.same_moves_cue_alike(cast, steps, other_cast, other_steps, dancer, cue.timing.count)
+    model.same_moves_up_to(cast, steps, other_cast, other_steps, cue.timing.count)
+    cue_is_on_both(other.cues, other_cast, other_steps, sheet.cues, cast, steps, dancer, cue)
+  }
+
+  counts_rise(sheet.cues)
+  counts_rise(other.cues)
+  same_cues_line_up(sheet.cues, other.cues)
+}
+
+proof fn cue_is_on_both(
+  cues: [Cue],
+  cast: Cast,
+  steps: [TimedStep],
+  others: [Cue],
+  other_cast: Cast,
+  other_steps: [TimedStep],
+  dancer: Dancer,
+  cue: Cue,
+) {
+  spec count = cue.timing.count
+
+  require cues.has(cue), model.are_same_moves(steps, other_steps), in_dance_order(steps)
+  require are_in_order(cues, steps), are_in_order(others, other_steps)
+  require are_right_on(cues, cast, steps, dancer, count),
+    are_right_on(others, other_cast, other_steps, dancer, count)
+  require moves_for(cast, steps, dancer, count) == moves_for(other_cast, other_steps, dancer, count)
+  require after_steps(cast, up_to(steps, count))
+    == after_steps(other_cast, up_to(other_steps, count))
+
+  claim others.has(cue)
+
+  counts_rise(cues)
+  cue_is_latest(cues, cue)
+  latest_is_a_cue(others, count)
+  prove latest(others, count) is not none
+  if latest(others, count) is some(twin) {
+    prove twin.timing.count == count and twin.actions == cue.actions
+    prove position_of(twin.place) == position_of(cue.place)
+    prove twin.place == cue.place
+    prove any step in steps { step.timing == twin.timing }
+    prove any step in steps { step.timing == cue.timing }
+    prove twin.timing == cue.timing
+  }
+}
+
+spec fn have_rising_counts(cues: [Cue]) -> Bool {
+  every later in 0..cues.size {
+    every earlier in 0..later { cues[earlier].timing.count < cues[later].timing.count }
+  }
+}
+
+proof fn counts_rise(cues: [Cue]) {
+  require every at in 1..cues.size { cues[at - 1].timing.count < cues[at].timing.count }
+
+  claim have_rising_counts(cues)
+
+  if cues.size > 0 { counts_rise(cues[..cues.size - 1]) }
+}
+
+proof fn cue_is_latest(cues: [Cue], cue: Cue) {
+  require have_rising_counts(cues), cues.has(cue)
+
+  claim latest(cues, cue.timing.count) == cue
+
+  if cues[cues.size - 1] != cue { cue_is_latest(cues[..cues.size - 1], cue) }
+}
+
+proof fn latest_is_a_cue(cues: [Cue], count: Int) {
+  claim if latest(cues, count) is some(cue) { cues.has(cue) }
+
+  if cues.size > 0 { latest_is_a_cue(cues[..cues.size - 1], count) }
+}
+
+// There's only one way to put the same cues in order.
+proof fn same_cues_line_up(cues: [Cue], others: [Cue]) {
+  require have_rising_counts(cues), have_rising_counts(others)
+  require every cue in cues { others.has(cue) }
+  require every cue in others { cues.has(cue) }
+
+  claim cues == others
+
+  if cues.last() is some(last) and others.last() is some(other_last) {
+    prove last == other_last
+    same_cues_line_up(cues[..cues.size - 1], others[..others.size - 1])
+  }
+}
