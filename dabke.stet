@@ -1,5 +1,7 @@
 // A book of dabke formations: who holds whose hand on each count of a piece.
 
+part proofs/book
+
 // A panic during an edit would cost the caller its book.
 must only panic explicitly
 
@@ -175,6 +177,41 @@ export fn Book.remove_dancer(edit self, dancer: Dancer) -> Break? fails CastErro
     model.dance_alike(@cast, @piece.schedule(), old @cast, (old @piece).schedule())
   } by {
     model.removal_changes_nothing(@cast, @piece, old @cast, old @piece, dancer)
+  }
+
+  // With ranks closed, the steps become what they'd be with that dancer alone absent.
+  claim if passes_on and succeeds {
+    @piece.keeps_only(
+      old @piece,
+      model.danced_steps((old self).checked_cast(), [dancer], (old @piece).schedule()),
+    )
+  }
+
+  // That breaks no step, moves nobody and changes nobody else's sheet.
+  claim if passes_on and succeeds { result is none } by {
+    removal_keeps_the_moves(self, old self, dancer)
+  }
+
+  claim every count: Int {
+    if passes_on
+        and succeeds
+        and @formation_at(count) returns after
+        and (old self).formation_at(count) returns before {
+      chains_of(after.groups) == chains_of(before.groups)
+    }
+  } by {
+    if passes_on and succeeds { removal_keeps_the_groups(self, old self, dancer, count) }
+  }
+
+  claim every other in @dancers() {
+    if passes_on
+        and succeeds
+        and @cue_sheet(other) returns after
+        and (old self).cue_sheet(other) returns before {
+      after == before
+    }
+  } by {
+    if passes_on and succeeds { removal_keeps_the_sheets(self, old self, dancer, other) }
   }
 
   if @cast.absent.has(dancer) {

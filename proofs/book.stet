@@ -1,0 +1,83 @@
+// Why nobody else notices when an absent dancer is removed from a book with ranks closed.
+
+part of dabke
+
+// Whether the first book is the second one, which works, with an absent dancer's steps passed on.
+spec fn has_passed_on(now: Book, earlier: Book, dancer: Dancer) -> Bool {
+  (full, steps) = (earlier.cast.in_full(), earlier.piece.schedule())
+  now.ranks_closed()
+    and earlier.ranks_closed()
+    and model.is_removal(now.cast, earlier.cast, dancer)
+    and model.broken_steps(full, steps).is_empty()
+    and now.piece.keeps_only(earlier.piece, model.danced_steps(full, [dancer], steps))
+}
+
+proof fn removal_keeps_the_moves(now: Book, earlier: Book, dancer: Dancer) {
+  spec full = earlier.cast.in_full()
+  spec reduced = now.cast.in_full()
+  spec written = earlier.piece.schedule()
+  spec rewritten = now.piece.schedule()
+  spec passed = model.danced_steps(full, [dancer], written)
+  spec before = model.danced_steps(full, earlier.absent(), written)
+
+  require model.is_removal(now.cast, earlier.cast, dancer),
+    model.broken_steps(full, written).is_empty()
+  require now.piece.keeps_only(earlier.piece, passed)
+
+  claim model.broken_steps(reduced, rewritten).is_empty()
+  claim model.are_same_moves(model.danced_steps(reduced, now.absent(), rewritten), before)
+  claim model.casts_agree(now.cast, earlier.cast, before)
+
+  model.danced_steps_keep_time(full, [dancer], written)
+  piece.kept_steps_are_scheduled(now.piece, earlier.piece, passed)
+  model.ranks_close(full, reduced, [dancer], written)
+  model.same_moves_lead_alike(reduced, rewritten, reduced, passed)
+  model.steps_pass_on_twice(
+    full,
+    reduced,
+    [dancer],
+    now.absent(),
+    earlier.absent(),
+    written,
+    rewritten,
+  )
+  model.danced_steps_name_no_absentee(full, earlier.absent(), written)
+}
+
+proof fn removal_keeps_the_groups(now: Book, earlier: Book, dancer: Dancer, count: Int) {
+  require has_passed_on(now, earlier, dancer)
+
+  claim if now.formation_at(count) returns after and earlier.formation_at(count) returns before {
+    chains_of(after.groups) == chains_of(before.groups)
+  } by {
+    removal_keeps_the_moves(now, earlier, dancer)
+    model.same_moves_up_to(
+      now.cast,
+      now.script().steps,
+      earlier.cast,
+      earlier.script().steps,
+      count,
+    )
+  }
+}
+
+proof fn removal_keeps_the_sheets(now: Book, earlier: Book, dancer: Dancer, other: Dancer) {
+  require has_passed_on(now, earlier, dancer)
+
+  claim if now.cue_sheet(other) returns after and earlier.cue_sheet(other) returns before {
+    after == before
+  }
+
+  if now.cue_sheet(other) returns after and earlier.cue_sheet(other) returns before {
+    removal_keeps_the_moves(now, earlier, dancer)
+    cues.same_moves_make_same_sheet(
+      after,
+      now.cast,
+      now.script().steps,
+      before,
+      earlier.cast,
+      earlier.script().steps,
+      other,
+    )
+  }
+}
