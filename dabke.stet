@@ -456,7 +456,6 @@ pub proof fn closed_ranks_follow_the_full_cast(full: Book, short: Book, count: I
       rehearsal.up_to_twice(steps, first.step.timing.count - 1, count)
     }
 
-    rehearsal.earlier_steps_work(full.cast, steps, count)
     model.danced_up_to(full.cast, short.absent(), working, count)
     model.ranks_close(full.cast, short.cast, short.absent(), model.up_to(steps, count))
   }

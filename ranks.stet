@@ -62,14 +62,12 @@ fn walk_through(full: Cast, absent: [Dancer], steps: [TimedStep]) -> List<Change
   var stage = Stage.new(full), found = List<Change>()
   for at, step in steps {
     invariant stage.cast == full and stage.chains() == after_steps(full, steps[..at])
-    invariant found == fates(full, absent, steps[..at])
 
     proof {
       model.steps_keep_sound(full, steps[..at])
       model.same_absences(stage.chains(), absent, missing.keys(), step.action)
     }
 
-    prove steps[..at + 1][..at] == steps[..at]
     found.push(Change { step, danced: danced_move(stage, missing, step.action) })
     _ = rehearsal.attempt(edit stage, step)
   }
@@ -133,7 +131,6 @@ fn leader_after_split(group: Group, at: Size, absent: Set<Dancer>) -> Dancer? {
       if front.size > 0 { back.first() } else { none }
     }
 
-  prove others(group.dancers, absent.keys()) == front + back
   ahead = first_present(group.dancers[..at], absent)
   behind = first_present(group.dancers[at..], absent)
   if group.shape != :circle {

@@ -25,25 +25,8 @@ proof fn moves_keep_sound(cast: Cast, chains: [Chain], move: Move) {
   claim if after_move(cast, chains, move) is some(after) { names_fit(after) }
   claim if after_move(cast, chains, move) is some(after) { are_apart(after) }
 
-  match move {
-    :enter(dancers) => {
-      prove if after_entrance(cast, chains, dancers) is some(after) { are_apart(after) }
-    }
-    :exit(dancer) => {
-      prove if after_exit(chains, dancer) is some(after) { are_apart(after) }
-    }
-    :split(dancer) => {
-      prove if after_split(chains, dancer) is some(after) { are_apart(after) }
-    }
-    :join(tail, leader) => {
-      prove if after_join(chains, tail, leader) is some(after) { are_apart(after) }
-    }
-    :circle(leader) => {
-      prove if after_circle(chains, leader) is some(after) { are_apart(after) }
-    }
-    :solo(dancer) => {
-      prove if after_solo(chains, dancer) is some(after) { are_apart(after) }
-    }
+  if move is :enter(dancers) {
+    prove if after_entrance(cast, chains, dancers) is some(after) { are_apart(after) }
   }
 }
 
@@ -112,11 +95,7 @@ proof fn split_effect(chains: [Chain], dancer: Dancer) {
       }
   }
 
-  if after_split(chains, dancer) is some(after) and chain_with(chains, dancer) is some(index) {
-    one_chain_each(chains)
-    all_are_formed(after)
-    prove is_formed(after[index], after) and is_formed(after[after.size - 1], after)
-  }
+  if after_split(chains, dancer) is some(after) { all_are_formed(after) }
 }
 
 proof fn join_effect(chains: [Chain], tail: Dancer, leader: Dancer) {
@@ -161,12 +140,7 @@ proof fn solo_effect(chains: [Chain], dancer: Dancer) {
       )
   }
 
-  if after_solo(chains, dancer) is some(after) and chain_with(chains, dancer) is some(index) {
-    one_chain_each(chains)
-    all_are_formed(after)
-    prove is_formed(after[index], after) and is_formed(after[after.size - 1], after)
-    prove after[after.size - 1].dancers[0] == dancer
-  }
+  if after_solo(chains, dancer) is some(after) { all_are_formed(after) }
 }
 
 proof fn all_are_formed(chains: [Chain]) {

@@ -1,4 +1,4 @@
-// Lemmas about writing a cue sheet a count at a time.
+// Lemmas about writing a cue sheet a count at a time, and about when two sheets are the same.
 
 part of cues
 
@@ -130,12 +130,9 @@ pub proof fn same_moves_make_same_sheet(
 
   prove every cue in other.cues { sheet.cues.has(cue) } by {
     model.same_moves_cue_alike(cast, steps, other_cast, other_steps, dancer, cue.timing.count)
-    model.same_moves_up_to(cast, steps, other_cast, other_steps, cue.timing.count)
     cue_is_on_both(other.cues, other_cast, other_steps, sheet.cues, cast, steps, dancer, cue)
   }
 
-  counts_rise(sheet.cues)
-  counts_rise(other.cues)
   same_cues_line_up(sheet.cues, other.cues)
 }
 
@@ -161,14 +158,10 @@ proof fn cue_is_on_both(
 
   claim others.has(cue)
 
-  counts_rise(cues)
   cue_is_latest(cues, cue)
   latest_is_a_cue(others, count)
-  prove latest(others, count) is not none
   if latest(others, count) is some(twin) {
     prove twin.timing.count == count and twin.actions == cue.actions
-    prove position_of(twin.place) == position_of(cue.place)
-    prove twin.place == cue.place
     prove any step in steps { step.timing == twin.timing }
     prove any step in steps { step.timing == cue.timing }
     prove twin.timing == cue.timing
@@ -179,14 +172,6 @@ spec fn have_rising_counts(cues: [Cue]) -> Bool {
   every later in 0..cues.size {
     every earlier in 0..later { cues[earlier].timing.count < cues[later].timing.count }
   }
-}
-
-proof fn counts_rise(cues: [Cue]) {
-  require every at in 1..cues.size { cues[at - 1].timing.count < cues[at].timing.count }
-
-  claim have_rising_counts(cues)
-
-  if cues.size > 0 { counts_rise(cues[..cues.size - 1]) }
 }
 
 proof fn cue_is_latest(cues: [Cue], cue: Cue) {
@@ -212,7 +197,6 @@ proof fn same_cues_line_up(cues: [Cue], others: [Cue]) {
   claim cues == others
 
   if cues.last() is some(last) and others.last() is some(other_last) {
-    prove last == other_last
     same_cues_line_up(cues[..cues.size - 1], others[..others.size - 1])
   }
 }

@@ -69,53 +69,25 @@ proof fn move_passes_on_twice(
   claim danced_move(many, absent, move)
     == if once is some(passed) { danced_move(few, rest, passed) } else { none }
 
-  spec goal = danced_move(many, absent, move)
-    == if once is some(passed) { danced_move(few, rest, passed) } else { none }
   match move {
-    :enter(dancers) => {
-      others_twice(dancers, gone, rest, absent)
-      prove goal
-    }
-    :exit(dancer) => {
+    :enter(dancers) => others_twice(dancers, gone, rest, absent)
+    :exit(dancer) | :circle(dancer) | :solo(dancer) =>
       company_passes_on(many, few, gone, rest, absent, dancer)
-      prove goal
-    }
-    :circle(dancer) => {
-      company_passes_on(many, few, gone, rest, absent, dancer)
-      prove goal
-    }
-    :solo(dancer) => {
-      company_passes_on(many, few, gone, rest, absent, dancer)
-      prove goal
-    }
     :join(tail, leader) => {
       company_passes_on(many, few, gone, rest, absent, tail)
       company_passes_on(many, few, gone, rest, absent, leader)
-      prove goal
     }
     :split(dancer) => {
       if chain_of(many, dancer) is some(chain) and chain.dancers.find(dancer) is some(at) {
         (ahead, behind) = (others(chain.dancers[..at], gone), others(chain.dancers[at..], gone))
-        others_twice(chain.dancers[..at], gone, rest, absent)
-        others_twice(chain.dancers[at..], gone, rest, absent)
         if once is some(:split(leader)) {
           cut = if behind.size > 0 { ahead.size } else { 0 }
           chain_closes_up(few, many, gone, dancer)
           prove closed_up(chain, gone).dancers == ahead + behind
           prove (ahead + behind)[cut] == leader
-          prove chain_of(few, leader) == closed_up(chain, gone)
           one_chain_each(few)
           prove (ahead + behind).count_of(leader) == 1
           prove (ahead + behind).find(leader) == cut
-          if behind.size > 0 {
-            prove (ahead + behind)[..cut] == ahead and (ahead + behind)[cut..] == behind
-            prove goal
-          } else {
-            prove (ahead + behind)[..cut] == behind and (ahead + behind)[cut..] == ahead
-            prove goal
-          }
-        } else {
-          prove goal
         }
       }
     }

@@ -18,7 +18,6 @@ pub proof fn ranks_close(full: Cast, short: Cast, absent: [Dancer], steps: [Time
   claim are_in_step(after_steps(short, danced), after_steps(full, steps), absent)
 
   steps_keep_sound(full, steps)
-  steps_keep_sound(short, danced)
   if steps.last() is some(last) {
     earlier = steps[..steps.size - 1]
     ranks_close(full, short, absent, earlier)
@@ -89,10 +88,6 @@ proof fn entrance_stays_in_step(
     prove every dancer in present { dancers.has(dancer) and not absent.has(dancer) }
     prove every dancer in present { short.dancers.has(dancer) and not short.absent.has(dancer) }
     prove others(present, short.absent) == present
-    prove every dancer in present { present.count_of(dancer) == 1 }
-    prove every dancer in present {
-      chain_of(many, dancer) is none and chain_of(few, dancer) is none
-    }
 
     prove if present.size > 0 { after_entrance(short, few, present) is not none }
     entrance_effect(full, many, dancers)
@@ -254,7 +249,6 @@ proof fn solo_stays_in_step(
     (present, rest) = (others(chain.dancers, absent), chain.dancers.without(at))
     chain_closes_up(few, many, absent, dancer)
     solo_effect(many, dancer)
-    prove every other in chain.dancers { other == dancer or rest.has(other) }
     if absent.has(dancer) {
       prove others(rest, absent) == present
       prove has_closed_ranks(few, after, absent)
@@ -274,7 +268,6 @@ proof fn solo_stays_in_step(
         )
         prove has_closed_ranks(next, after, absent)
       } else {
-        prove present == [dancer]
         prove has_closed_ranks(few, after, absent)
       }
     }
@@ -336,12 +329,9 @@ pub proof fn danced_up_to(full: Cast, absent: [Dancer], steps: [TimedStep], coun
 
   if steps.last() is some(last) {
     if last.timing.count <= count {
-      danced_steps_keep_time(full, absent, steps)
       prove up_to(steps, count) == steps
-      prove every step in danced_steps(full, absent, steps) { step.timing.count <= count }
     } else {
       danced_up_to(full, absent, steps[..steps.size - 1], count)
-      prove up_to(steps, count) == up_to(steps[..steps.size - 1], count)
     }
   }
 }

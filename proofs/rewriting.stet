@@ -8,8 +8,7 @@ pub proof fn kept_steps_are_scheduled(now: Piece, earlier: Piece, kept: [TimedSt
 
   claim model.are_same_moves(now.schedule(), kept)
 
-  (steps, old_steps) = (now.schedule(), earlier.schedule())
-  prove every step in kept { earlier.has_timing(step) }
+  steps = now.schedule()
   prove every step in kept { move_at(kept, step.timing.phrase, step.index) == step.action } by {
     move_is_found(kept, step.timing.phrase, step.index)
   }
@@ -32,7 +31,6 @@ pub proof fn kept_steps_are_scheduled(now: Piece, earlier: Piece, kept: [TimedSt
     }
   }
 
-  prove every step in moved { now.has_step(step) }
   prove every step in moved { lists_step(steps, step.timing.phrase, step.index) }
   prove every step in steps { lists_step(moved, step.timing.phrase, step.index) } by {
     kept_step_has_source(
@@ -43,20 +41,7 @@ pub proof fn kept_steps_are_scheduled(now: Piece, earlier: Piece, kept: [TimedSt
     )
   }
 
-  prove every step in steps {
-    every other in moved {
-      if step.timing.phrase == other.timing.phrase and step.index == other.index { step == other }
-    }
-  }
-
   model.same_steps_line_up(steps, moved)
-}
-
-// Whether a step is written at this point of the piece, with any move.
-spec fn Piece.has_timing(self, step: TimedStep) -> Bool {
-  @phrases.get(step.timing.phrase) is some(phrase)
-    and phrase.steps.get(step.index) is some(written)
-    and @has_step(TimedStep { ..step, action: written.action })
 }
 
 // How many of a phrase's steps before this index are kept.
