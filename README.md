@@ -45,9 +45,11 @@ Cues for Nour
     leading the line, left hand to Salma
 ```
 
-hosts/rust is a small caller that rehearses a longer piece. Its arguments name who is absent:
+hosts/rust is a small caller that rehearses a longer piece. Its arguments name who is absent.
+With `--close-ranks` first, it closes ranks and prints the list of changes before the formations:
 
     cargo run --manifest-path hosts/rust/Cargo.toml -- Salma
+    cargo run --manifest-path hosts/rust/Cargo.toml -- --close-ranks Rami Yusuf
 
 ## Moves
 A line is listed leader first, and each dancer's left hand holds the right hand of the next.
@@ -64,15 +66,45 @@ A line is listed leader first, and each dancer's left hand holds the right hand 
 Steps on the same count are made in the order that they're listed, so a split and two joins put a
 soloist back in the middle of a line. Counts start at 1, and indexes at 0.
 
+## Closing ranks
+A step that needs an absent dancer breaks, unless you call `set_close_ranks(true)`. Then the piece is
+checked as if everyone were present, and its formations are the full cast's, less those who are
+absent. The phrases stay as written, and cue sheets give the steps as they're danced:
+
+| Move | Who takes over, going by the full cast's stage just before it |
+|-|-|
+| `Enter` | Those who are present come on. |
+| `Exit` | The group's first present dancer, if it names an absent one. |
+| `Split` | The first present dancer from the named one back, and on round a circle. |
+| `Join` | The front line's last present dancer, and the back line's first. |
+| `Circle` | The line's first present dancer. |
+| `Solo` | Nobody. |
+
+A step is left out if it would change no present dancer's place. `changes` lists each step that's
+danced otherwise than written, as far as the piece works. A `Change` has the written `step` and the
+move that's `danced`, if any, and prints like these:
+
+```text
+count 2 (Opening, 2): Rami splits off and leads; now Salma splits off and leads
+count 6 (Opening, 6): Omar steps out for a solo; now left out
+```
+
+A step that you've rewritten by hand around an absence may not work for the full cast. If so, it
+breaks while ranks are closed.
+
+With ranks closed, `remove_dancer` writes an absent dancer's changes into the phrases for good, as
+if they alone were absent. It's refused with `CastError::Broken` while the piece has a break.
+
 ## Calls on a Book
 | To | Call |
 |-|-|
 | Edit the piece | `add_phrase`, `insert_phrase`, `replace_phrase`, `remove_phrase`, `move_phrase` |
 | Edit the cast | `add_dancer`, `remove_dancer`, `mark_absent`, `mark_present`, `swap_parts` |
+| Dance it short-handed | `set_close_ranks`, and `changes` for what's different |
 | See a count | `formation_at` for the groups, `places_at` for everyone's neighbors |
 | See what breaks | `first_break`, or `breaks` for the later ones too |
 | Get cues, as data or text | `cue_sheet`, `cue_sheets` |
-| Read it back, as for saving | `dancers`, `absent`, `phrases`, `length` |
+| Read it back, as for saving | `dancers`, `absent`, `phrases`, `length`, `ranks_closed` |
 
 An edit that breaks a step is kept, so that you can mend the piece a step at a time. From that
 step's count on there are no formations, and cue sheets stop.
@@ -82,16 +114,17 @@ for good, so if an understudy is to have their part, call `swap_parts` first.
 
 Each edit or look at a count runs through the piece afresh. With 200 dancers and 2,000 steps that
 takes about 4 ms, and all 200 cue sheets take about a second and 300 MB. Loading its 500 phrases one
-by one also takes about a second, and twice as many take four times as long.
+by one also takes about a second, and twice as many take four times as long. With ranks closed, a
+recheck and all the cue sheets take about the same, and a look at a count takes about 10 ms.
 
 ## What's proved
-Several of these compare the library with model.stet, a plain statement of the moves above that only
-claims use. They'd share a mistake in it, so each move's effect on the holds is claimed separately,
-and the tests use a second model that knows only hands.
+Several of these compare the library with model.stet, a plain statement of the two tables of moves
+above that only claims use. They'd share a mistake in it, so each move's effect on the holds is
+claimed separately, and the tests use a second model that knows only hands.
 
 **Formations**
 - A count of the piece has a formation exactly when it comes before the first break. That formation
-  is where the steps so far lead in the model, and `places_at` gives each dancer's place in it.
+  is where the steps danced so far lead in the model, and `places_at` gives each dancer's place in it.
 - A count is said to be outside the piece exactly when it is, so that error never hides a break.
 - Each dancer of the cast is in exactly one line, circle or solo, or else in `offstage`, which is in
   the cast's order.
@@ -107,18 +140,31 @@ and the tests use a second model that knows only hands.
   hold changes.
 
 **Breaks**
-- Every written step is danced once, in order of count and then as listed.
+- Every written step is checked once, in order of count and then as listed.
 - `first_break`, and each edit, returns the first of them that can't be made, or none if all can.
   `breaks` gives all that can't, if each is left out.
 - The reason given for a break is true of the stage just before that step, and is about a dancer or a
-  hand that the step needs.
+  hand that the step needs. With ranks closed, that's the full cast's stage.
 
 **Absences**
 - An absent dancer is never on stage, and the others in an entrance come on in the order written.
-- However many are absent, `formation_at` gives the others the same groups, in the same order, as it
-  would with them there. That covers each count that has a formation both ways.
-- Removing an absent dancer from the cast leaves the same groups on every count, and the same steps
-  broken. The phrases lose only that name from their entrances.
+- With close ranks off, however many are absent, `formation_at` gives the others the same groups, in
+  the same order, as it would with them there. That covers each count that has a formation both ways.
+- With it off, removing an absent dancer from the cast leaves the same groups on every count, and the
+  same steps broken. The phrases lose only that name from their entrances.
+
+**With ranks closed**
+- No absence breaks a piece. `first_break` and `breaks` give just what they would with everyone there
+  and the setting off, down to the reasons.
+- On every count that has a formation, each present dancer has the group that they'd have with
+  everyone there, in the same order, less those who are absent.
+- Each step before the first break's count is danced or left out as the model says. Every step as
+  danced is a legal move for those present, and names nobody who is absent. Cues list those steps.
+- `changes` has exactly those of the steps that differ from what's written, in dance order. It's
+  empty with the setting off.
+- Removing an absent dancer rewrites the steps as they'd be danced with that dancer alone absent, on
+  the same counts and in their listed order. Afterward no step breaks, and every count's groups and
+  everyone else's cue sheet are as they were.
 
 **Cue sheets**
 - A dancer who follows their sheet is where `places_at` says, on every count that has a formation.
@@ -127,10 +173,12 @@ and the tests use a second model that knows only hands.
 
 **Edits**
 - An edit is refused only for a blank, repeated or unknown name, an index that isn't there, a phrase
-  with no counts or a step outside them, or more counts than 64 bits can number. It then changes
+  with no counts or a step outside them, more counts than 64 bits can number, or an absent dancer's
+  removal while ranks are closed and a step breaks, which gives the first break. It then changes
   nothing.
 - Otherwise it makes just the change that was asked for. One dancer's absence, return or removal
   leaves everyone else's as it was, and `absent` stays in the order that they were marked.
+- Close ranks starts off, and only `set_close_ranks` switches it. That changes nothing else.
 
 No index or count in the library's own code goes out of range. The proofs take Stet's own library,
 such as its sort, as given, and end where an answer is handed to Rust.
@@ -138,7 +186,9 @@ such as its sort, as given, and end where an answer is handed to Rust.
 ## What's only tested
 - **Which reason a break gives, if several are true.** That every call gives the same one is tested
   by examples and on random pieces.
-- **Which error a refused name or edit gives,** the numbers in `OutsidePiece`, all wording, and the
-  Rust caller, by examples.
-- **A large piece.** One of 200 dancers and 2,000 steps is run through the crate. Its time and
-  memory are only measured by hand.
+- **That every step which would change no present dancer's place is left out,** by examples and on
+  random pieces.
+- **Which error a refused name or phrase edit gives,** the numbers in `OutsidePiece`, all wording, and
+  the Rust caller, by examples.
+- **A large piece.** One of 200 dancers and 2,000 steps is run through the crate, with close ranks
+  off and on. Its time and memory are only measured by hand.
