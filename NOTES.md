@@ -1,7 +1,7 @@
 # Notes
 
 ## Open questions about the spec
-None.
+- What should a phrase's sheet say to a dancer who is on stage but has no cue in it, such as a leader whose line splits further back? They aren't sitting it out, so "offstage throughout" would send them to the wings, against rule 6. No other words were given, so for now they get just the heading. A line such as "keep your place" may be kinder.
 
 ## Rules that must always hold
 1. Each hand holds at most one other hand, and if I hold your hand, you hold mine.
@@ -9,10 +9,11 @@ None.
 3. Every dancer is in exactly one line, circle or solo, or else offstage.
 4. An absent dancer is never on stage, and the others keep their order. Removing that dancer from the cast moves nobody, and breaks no step that worked. With ranks closed, it changes nobody else's cue sheet either.
 5. Steps are danced in order of count, and then as listed. After any edit or absence, the step that's reported is the first that no longer works, and no formation or cue is made up beyond it.
-6. If I follow my cue sheet, I'm where the book says I am on every count.
+6. If I follow my cue sheet, I'm where the book says I am on every count. A phrase's sheet starts from where the earlier phrases left me.
 7. An edit that's refused changes nothing, and one that's kept changes only what was asked for.
 8. With ranks closed, no absence breaks a piece. On every count that has a formation, those present have the groups and order that they'd have with everyone there.
 9. With ranks closed, every step as danced is a legal move for those present.
+10. Every cue on a dancer's whole sheet is on their sheet for its phrase, unchanged and in order. Phrases' sheets make no difference to the whole one.
 
 ## Other rules
 - Everyone starts offstage, and the formation on a count is the one after all of that count's steps.
@@ -29,6 +30,9 @@ None.
 - A join of one line's two ends breaks, so that an edit never turns a join into a circle unnoticed.
 - `breaks` leaves out each broken step and carries on, so a later break may only follow from an earlier one.
 - A dancer gets a cue when a step changes their hands, their leader, their number in the group or its shape.
+- A phrase's sheet has a STOP line if the piece's first break is in that phrase or an earlier one.
+- A dancer sits a phrase out if they're offstage as it begins, and have no cue in it. One who exits on its first count gets that cue instead.
+- A phrase's sheet is refused for an unknown dancer before its index is looked at.
 - A phrase is refused if it has no counts, or a step outside them. Phrases may share a name.
 - Close ranks starts off. Switching it changes no phrase, and returns the first break.
 - With ranks closed, the piece is checked as if everyone were present, so a break's reason may name an absent dancer. A STOP line quotes the step as written, and cues give the steps as danced.
