@@ -5,7 +5,7 @@ part proofs/cues
 import ./cast { Cast, Dancer }
 import ./group { Place }
 import ./model { after_steps, broken_steps, moves_for, position_of, position_on, up_to }
-import ./piece { TimedStep, Timing, in_dance_order }
+import ./piece { Span, TimedStep, Timing, in_dance_order }
 import ./rehearsal { Break, is_before }
 import ./stage { Move, Stage }
 
@@ -26,6 +26,21 @@ pub data CueSheet {
   stops_at: Break?,
 }
 
+// The part of a dancer's sheet that falls in one phrase. Until its first cue, they stay where the
+// earlier phrases left them.
+pub data PhraseCueSheet {
+  dancer: Dancer,
+  // The index of the phrase, from 0.
+  phrase: Size,
+  phrase_name: Text,
+  cues: List<Cue>,
+  // The piece's first broken step, unless it comes after the phrase.
+  stops_at: Break?,
+  // Whether the sheet says "offstage throughout". A dancer who just keeps their place on stage has
+  // no cues either. It's false if the sheet stops.
+  sits_out: Bool,
+}
+
 pub Cue is Shown {
   fn text(self) -> Text {
     actions = @actions.map(action => "{action}").join("; ")
@@ -34,17 +49,25 @@ pub Cue is Shown {
 }
 
 pub CueSheet is Shown {
-  fn text(self) -> Text {
-    var text = "Cues for {@dancer}"
-    for cue in @cues { text.add("\n  {cue}") }
-    if @stops_at is some(first) {
-      text.add("\n  STOP at {first}")
-    } else if @cues.is_empty() {
-      text.add("\n  offstage throughout")
-    }
+  fn text(self) -> Text { sheet_text(@dancer, @cues, @stops_at, @cues.is_empty()) }
+}
 
-    text
+pub PhraseCueSheet is Shown {
+  fn text(self) -> Text {
+    sheet_text("{@dancer} in {@phrase_name}", @cues, @stops_at, @sits_out)
   }
+}
+
+fn sheet_text(title: Str, cues: [Cue], stops_at: Break?, sits_out: Bool) -> Text {
+  var text = "Cues for {title}"
+  for cue in cues { text.add("\n  {cue}") }
+  if stops_at is some(first) {
+    text.add("\n  STOP at {first}")
+  } else if sits_out {
+    text.add("\n  offstage throughout")
+  }
+
+  text
 }
 
 // Where a dancer is on a count, going only by their cues.
@@ -158,4 +181,21 @@ pub fn sheet(cast: Cast, steps: [TimedStep], dancer: Dancer) -> CueSheet {
 
   prove done == steps.size
   CueSheet { dancer, cues, stops_at: none }
+}
+
+// Cuts a whole sheet down to one phrase.
+pub fn CueSheet.cut_to(self, span: Span) -> PhraseCueSheet {
+  cues = @cues.filter(cue => span.first <= cue.timing.count <= span.last)
+  stops = @stops_at is some(first) and first.step.timing.count <= span.last
+  previous = @cues.last_where(cue => cue.timing.count < span.first)
+  starts_on_stage = previous is some(cue) and cue.place.role != :offstage
+  sits_out = cues.is_empty() and not starts_on_stage and not stops
+  PhraseCueSheet {
+    dancer: @dancer,
+    phrase: span.phrase,
+    phrase_name: span.phrase_name,
+    cues,
+    stops_at: if stops { @stops_at } else { none },
+    sits_out,
+  }
 }

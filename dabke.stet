@@ -6,7 +6,7 @@ part proofs/book
 must only panic explicitly
 
 import ./cast { Cast, CastError, Dancer }
-import ./cues { CueSheet }
+import ./cues { CueSheet, PhraseCueSheet }
 import ./group { Place }
 import ./model { chains_of }
 import ./piece { Phrase, Piece, PieceError, TimedStep }
@@ -398,6 +398,14 @@ export fn Book.cue_sheets(self) -> List<CueSheet> {
 
   script = @script()
   @cast.dancers.map(dancer => script.sheet(@cast, dancer))
+}
+
+// One dancer's cues for just the phrase that has this index, from 0.
+export fn Book.phrase_cue_sheet(self, dancer: Dancer, at: Size) -> PhraseCueSheet
+    fails CastError | PieceError {
+  @cast.check_has(dancer)
+  span = @piece.span(at)
+  @cue_sheet(dancer).cut_to(span)
 }
 
 // If I follow my cue sheet, I'm where the book says I am on every count that has a formation.

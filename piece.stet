@@ -38,7 +38,10 @@ pub Timing is Shown {
 // A step, with its index in its phrase's list.
 pub data TimedStep { timing: Timing, index: Size, action: Move }
 
-// Why an edit to the phrases was refused.
+// Where a phrase lies in the piece: its index and name, and its first and last counts.
+pub data Span { phrase: Size, phrase_name: Text, first: Int, last: Int }
+
+// Why a phrase's index, or an edit to the phrases, was refused.
 pub type PieceError =
   | no_such_phrase(Size)
   | no_counts
@@ -107,6 +110,12 @@ pub fn Piece.move(edit self, from: Size, to: Size) fails PieceError {
   if to >= @phrases.size { fail :no_such_phrase(to) }
   phrase = @phrases.remove(from)
   @phrases.insert(to, phrase)
+}
+
+pub fn Piece.span(self, at: Size) -> Span fails PieceError {
+  phrase = @phrases.get(at) else fail :no_such_phrase(at)
+  start = @phrases[..at].sum(earlier => earlier.length)
+  Span { phrase: at, phrase_name: phrase.name, first: start + 1, last: start + phrase.length }
 }
 
 // Whether this is the earlier piece with two names exchanged, and nothing else changed.

@@ -1,0 +1,111 @@
+// One short piece, handed out a phrase at a time.
+
+import /cast { CastError, Dancer }
+import /dabke { Book }
+import /piece { Phrase, PieceError, Step }
+import /stage { Move }
+
+fn phrase(name: Str, length: Int, steps: [(Int, Move)]) -> Phrase {
+  Phrase { name, length, steps: steps.map(((count, action)) => Step { count, action }) }
+}
+
+fn sample() -> Book {
+  var book = Book.new(["Layla", "Omar", "Rami", "Salma", "Nour"])
+  for written in [
+    phrase("Opening", 8, [(1, :enter(["Layla", "Omar", "Rami", "Salma"]))]),
+    phrase("Parting", 8, [(1, :split("Rami")), (5, :enter(["Nour"])), (8, :join("Salma", "Nour"))]),
+    phrase("Finale", 4, [(1, :join("Omar", "Rami")), (4, :exit("Layla"))]),
+  ] {
+    expect book.add_phrase(written) is none
+  }
+
+  book
+}
+
+fn Book.slip(self, dancer: Dancer, at: Size) -> Text { "{@phrase_cue_sheet(dancer, at)}" }
+
+test "a phrase's sheet has just its own cues, even if another phrase shares its name" {
+  var book = sample()
+  _ = book.replace_phrase(2, Phrase { ..book.phrases()[2], name: each("Finale", "Parting") })
+  expect book.slip("Salma", 1).lines() == [
+    "Cues for Salma in Parting",
+    "  count 9 (Parting, 1): Rami splits off and leads",
+    "    number 2 in Rami's line, right hand to Rami",
+    "  count 16 (Parting, 8): Nour joins behind Salma",
+    "    number 2 in Rami's line, right hand to Rami, left hand to Nour",
+  ]
+}
+
+test "a dancer sits out the phrases before their entrance" {
+  expect sample().slip("Nour", 0) == "Cues for Nour in Opening\n  offstage throughout"
+  expect sample().slip("Nour", 1).lines() == [
+    "Cues for Nour in Parting",
+    "  count 13 (Parting, 5): Nour enters",
+    "    solo",
+    "  count 16 (Parting, 8): Nour joins behind Salma",
+    "    number 3 in Rami's line, right hand to Salma",
+  ]
+}
+
+test "a dancer who keeps their place on stage isn't said to be offstage" {
+  expect sample().slip("Layla", 1) == "Cues for Layla in Parting"
+}
+
+test "an exit on a phrase's first count is cued, and the next phrase is sat out" {
+  var book = sample()
+  expect book.replace_phrase(2, phrase("Off", 1, [(1, :exit("Layla"))])) is none
+  expect book.add_phrase(phrase("Drums", 4, [])) is none
+  expect book.slip("Omar", 2).lines()
+    == ["Cues for Omar in Off", "  count 17 (Off, 1): Layla's group exits", "    offstage"]
+  expect book.slip("Omar", 3) == "Cues for Omar in Drums\n  offstage throughout"
+}
+
+test "with ranks closed, a phrase's sheet gives the steps as they're danced" {
+  var book = sample()
+  _ = book.mark_absent("Rami")
+  expect book.set_close_ranks(true) is none
+  expect book.slip("Salma", 1).lines() == [
+    "Cues for Salma in Parting",
+    "  count 9 (Parting, 1): Salma splits off and leads",
+    "    solo",
+    "  count 16 (Parting, 8): Nour joins behind Salma",
+    "    leading the line, left hand to Nour",
+  ]
+  for at, name in ["Opening", "Parting", "Finale"] {
+    expect book.slip("Rami", at) == "Cues for Rami in {name}\n  offstage throughout"
+  }
+}
+
+test "the first break stops the sheets of its own phrase and the later ones" {
+  var book = sample()
+  _ = book.mark_absent("Salma")
+  stop = "  STOP at count 16 (Parting, 8): Nour joins behind Salma, but Salma is absent"
+  expect book.slip("Rami", 0).lines() == [
+    "Cues for Rami in Opening",
+    "  count 1 (Opening, 1): Layla, Omar, Rami, Salma enter",
+    "    number 3 in Layla's line, right hand to Omar",
+  ]
+  expect book.slip("Rami", 1).lines() == [
+    "Cues for Rami in Parting",
+    "  count 9 (Parting, 1): Rami splits off and leads",
+    "    solo",
+    stop,
+  ]
+  expect book.slip("Salma", 0) == "Cues for Salma in Opening\n  offstage throughout"
+  expect book.slip("Salma", 1) == "Cues for Salma in Parting\n{stop}"
+  expect book.slip("Salma", 2) == "Cues for Salma in Finale\n{stop}"
+}
+
+test "an unknown dancer is reported before an index that isn't there" {
+  expect sample().phrase_cue_sheet("Omar", 3) fails PieceError.no_such_phrase(3)
+  expect sample().phrase_cue_sheet("Dima", each(0, 3)) fails CastError.not_in_cast("Dima")
+  expect Book.new(["Omar"]).phrase_cue_sheet("Omar", 0) fails PieceError.no_such_phrase(0)
+}
+
+test "a phrase may end on the last count that can be numbered" {
+  var book = Book.new(["Omar"])
+  _ = book.add_phrase(phrase("Wait", Int.max_value() - 1, []))
+  _ = book.add_phrase(phrase("Bow", 1, [(1, :enter(["Omar"]))]))
+  expect book.phrase_cue_sheet("Omar", 0).sits_out
+  expect book.phrase_cue_sheet("Omar", 1).cues.map(cue => cue.timing.count) == [Int.max_value()]
+}
