@@ -318,3 +318,43 @@ test "with ranks closed, a removal writes in that dancer's changes, and nobody e
     }
   }
 }
+
+// Checks everyone's sheet for each phrase against their whole sheet, and against their places.
+fn compare_phrase_sheets(book: Book) {
+  first = book.first_break()
+  for number, whole in book.cue_sheets() {
+    var count = 0
+    for at, phrase in book.phrases() {
+      sheet = book.phrase_cue_sheet(whole.dancer, at)
+      stops = first is some(broken) and broken.step.timing.phrase <= at
+      expect sheet.dancer == whole.dancer
+        and sheet.phrase == at
+        and sheet.phrase_name == phrase.name
+      expect sheet.cues == whole.cues.filter(cue => cue.timing.phrase == at)
+      expect sheet.stops_at == if stops { first } else { none }
+
+      // A dancer who enters and exits on one count is in no formation, but has a cue.
+      var sits_out = not stops and sheet.cues.is_empty()
+      for _ in 0..phrase.length {
+        count += 1
+        sits_out = sits_out and book.places_at(count)[number].role == :offstage
+      }
+
+      expect sheet.sits_out == sits_out
+      expect "{sheet}".contains("offstage throughout") == sits_out
+    }
+  }
+}
+
+test "the phrases' sheets share out the whole one, with ranks closed or not" (seed: Int) {
+  var rng = random.new(seed)
+  var book = working_book(edit rng)
+  compare_phrase_sheets(book)
+  for change in [:absence, Edit.all[rng.below(Edit.all.size)]] {
+    _ = apply(edit book, change, edit rng)
+    for is_on in [true, false] {
+      _ = book.set_close_ranks(is_on)
+      compare_phrase_sheets(book)
+    }
+  }
+}
