@@ -83,6 +83,30 @@ fn refusals_say_why_and_leave_the_book_as_it_was() -> Outcome {
 }
 
 #[test]
+fn a_phrase_has_its_own_cue_sheet() -> Outcome {
+    let book = sample_piece()?;
+    let sheet = book.phrase_cue_sheet("Salma", 1)?;
+    assert_eq!(sheet.cues, book.cue_sheet("Salma")?.cues[1..2]);
+    let expected = [
+        "Cues for Salma in Parting",
+        "  count 9 (Parting, 1): Rami splits off and leads",
+        "    number 2 in Rami's line, right hand to Rami, left hand to Yusuf",
+    ];
+    assert_eq!(sheet.to_string(), expected.join("\n"));
+    assert!(book.phrase_cue_sheet("Nour", 1)?.sits_out);
+
+    for (dancer, at, message) in [
+        ("Omar", 4, "there's no phrase at index 4"),
+        ("Huda", 0, "Huda isn't in the cast"),
+        ("Huda", 4, "Huda isn't in the cast"),
+    ] {
+        let refusal = book.phrase_cue_sheet(dancer, at).unwrap_err();
+        assert_eq!(refusal.to_string(), message);
+    }
+    Ok(())
+}
+
+#[test]
 fn names_may_be_arabic() -> Outcome {
     let line = names(&["ليلى", "عمر", "رامي"]);
     let mut book = Book::new(&line)?;

@@ -36,6 +36,17 @@ fn festival() -> Outcome<Book> {
     Ok(book)
 }
 
+// The last phrase has the most steps before it.
+fn check_last_phrase_sheet(book: &Book) -> Outcome {
+    let name = dancer(DANCERS - 1);
+    let mut cues = timed("one cue sheet", || book.cue_sheet(&name))?.cues;
+    let sheet = timed("one phrase's", || book.phrase_cue_sheet(&name, PHRASES))?;
+    cues.retain(|cue| cue.timing.phrase == PHRASES);
+    assert_eq!(sheet.cues, cues);
+    assert!(!sheet.sits_out);
+    Ok(())
+}
+
 #[test]
 fn a_long_line_passes_the_lead_down_hundreds_of_times() -> Outcome {
     let book = festival()?;
@@ -49,7 +60,7 @@ fn a_long_line_passes_the_lead_down_hundreds_of_times() -> Outcome {
     let sheets = timed("all cue sheets", || book.cue_sheets())?;
     let last_cues = sheets.iter().map(|sheet| &sheet.cues.last().unwrap().place);
     assert!(last_cues.eq(&places));
-    Ok(())
+    check_last_phrase_sheet(&book)
 }
 
 #[test]
@@ -80,6 +91,7 @@ fn it_closes_ranks_with_few_or_nearly_all_absent() -> Outcome {
             .iter()
             .map(|sheet| &sheet.cues.last().unwrap().place);
         assert!(last_cues.eq(&places[missing..]));
+        check_last_phrase_sheet(&book)?;
     }
 
     let sheets = book.cue_sheets()?;
