@@ -185,6 +185,13 @@ pub fn sheet(cast: Cast, steps: [TimedStep], dancer: Dancer) -> CueSheet {
 
 // Cuts a whole sheet down to one phrase.
 pub fn CueSheet.cut_to(self, span: Span) -> PhraseCueSheet {
+  claim result.sits_out
+      == (result.cues.is_empty()
+        and result.stops_at is none
+        and follow(@cues, @dancer, span.first - 1).role == :offstage) by {
+    latest_is_last_before(@cues, span.first)
+  }
+
   cues = @cues.filter(cue => span.first <= cue.timing.count <= span.last)
   stops = @stops_at is some(first) and first.step.timing.count <= span.last
   previous = @cues.last_where(cue => cue.timing.count < span.first)

@@ -403,6 +403,31 @@ export fn Book.cue_sheets(self) -> List<CueSheet> {
 // One dancer's cues for just the phrase that has this index, from 0.
 export fn Book.phrase_cue_sheet(self, dancer: Dancer, at: Size) -> PhraseCueSheet
     fails CastError | PieceError {
+  claim succeeds == (@dancers().has(dancer) and at < @phrases().size)
+  claim (fails CastError.not_in_cast(dancer)) == not @dancers().has(dancer)
+  claim (fails PieceError.no_such_phrase(at)) == (@dancers().has(dancer) and at >= @phrases().size)
+  claim if succeeds {
+    result.dancer == dancer and result.phrase == at and result.phrase_name == @phrases()[at].name
+  }
+
+  // Every cue on the whole sheet is on its own phrase's and no other, unchanged and in order.
+  claim if succeeds and @cue_sheet(dancer) returns whole {
+    result.cues == whole.cues.filter(cue => cue.timing.phrase == at)
+  } by {
+    span_picks_out_its_phrase(self, dancer, at)
+  }
+
+  // It stops where the whole sheet does, unless that's in a later phrase.
+  claim if succeeds and @cue_sheet(dancer) returns whole {
+    if whole.stops_at is some(first) and first.step.timing.phrase <= at {
+      result.stops_at == first
+    } else {
+      result.stops_at is none
+    }
+  } by {
+    span_picks_out_its_phrase(self, dancer, at)
+  }
+
   @cast.check_has(dancer)
   span = @piece.span(at)
   @cue_sheet(dancer).cut_to(span)
@@ -429,6 +454,30 @@ pub proof fn cues_lead_to_places(book: Book, count: Int) {
       model.position_of(cues.follow(sheet.cues, sheet.dancer, count))
         == model.position_of(places[at])
     }
+  }
+}
+
+// If my sheet says that I sit a phrase out, I'm offstage on each of its counts. If it says nothing
+// at all, I'm on stage on each of them.
+pub proof fn sitting_out_is_being_offstage(book: Book, number: Size, at: Size, count: Int) {
+  require number < book.dancers().size, at < book.phrases().size
+  require book.piece.counts_before(at) < count <= book.piece.counts_before(at + 1)
+
+  claim if book.phrase_cue_sheet(book.dancers()[number], at) returns sheet
+      and book.places_at(count) returns places {
+    sheet.sits_out
+      == (places[number].role == :offstage and sheet.cues.is_empty() and sheet.stops_at is none)
+  }
+
+  dancer = book.dancers()[number]
+  if book.phrase_cue_sheet(dancer, at) returns sheet
+      and book.places_at(count) returns places
+      and book.cue_sheet(dancer) returns whole
+      and sheet.cues.is_empty() {
+    cues_lead_to_places(book, count)
+    prove places[number].dancer == dancer
+    prove cues.follow(whole.cues, dancer, count) == places[number]
+    cues.no_cue_is_no_move(whole.cues, dancer, book.piece.counts_before(at), count)
   }
 }
 

@@ -1,6 +1,6 @@
 // A piece as it's written: phrases of steps on numbered counts. The steps needn't work yet.
 
-part proofs/rewriting
+part proofs/rewriting, proofs/spans
 
 import ./cast { Dancer }
 import ./model
@@ -112,9 +112,31 @@ pub fn Piece.move(edit self, from: Size, to: Size) fails PieceError {
   @phrases.insert(to, phrase)
 }
 
+// How long the phrases before this index last.
+pub spec fn Piece.counts_before(self, at: Int) -> Int {
+  require 0 <= at <= @phrases.size
+
+  @phrases[..at].sum(earlier => earlier.length)
+}
+
 pub fn Piece.span(self, at: Size) -> Span fails PieceError {
+  claim if at < @phrases.size { succeeds } else { fails PieceError.no_such_phrase(at) }
+  claim if succeeds {
+    result.phrase == at and result.phrase_name == @phrases[at].name
+  }
+
+  claim if succeeds {
+    result.first == @counts_before(at) + 1 and result.last == @counts_before(at + 1)
+  }
+
   phrase = @phrases.get(at) else fail :no_such_phrase(at)
-  start = @phrases[..at].sum(earlier => earlier.length)
+  var start = 0
+  for earlier in 0..at {
+    invariant start == @counts_before(earlier)
+
+    start += @phrases[earlier].length
+  }
+
   Span { phrase: at, phrase_name: phrase.name, first: start + 1, last: start + phrase.length }
 }
 

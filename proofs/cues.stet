@@ -200,3 +200,20 @@ proof fn same_cues_line_up(cues: [Cue], others: [Cue]) {
     same_cues_line_up(cues[..cues.size - 1], others[..others.size - 1])
   }
 }
+
+proof fn latest_is_last_before(cues: [Cue], count: Int) {
+  claim latest(cues, count - 1) == cues.last_where(cue => cue.timing.count < count)
+
+  if cues.size > 0 { latest_is_last_before(cues[..cues.size - 1], count) }
+}
+
+// A dancer stays where they are until their next cue.
+pub proof fn no_cue_is_no_move(cues: [Cue], dancer: Dancer, count: Int, later: Int) {
+  require count <= later, every cue in cues { not (count < cue.timing.count <= later) }
+
+  claim follow(cues, dancer, later) == follow(cues, dancer, count)
+
+  if cues.size > 0 {
+    no_cue_is_no_move(cues[..cues.size - 1], dancer, count, later)
+  }
+}
