@@ -424,8 +424,6 @@ export fn Book.phrase_cue_sheet(self, dancer: Dancer, at: Size) -> PhraseCueShee
     } else {
       result.stops_at is none
     }
-  } by {
-    span_picks_out_its_phrase(self, dancer, at)
   }
 
   @cast.check_has(dancer)
@@ -476,6 +474,8 @@ pub proof fn sitting_out_is_being_offstage(book: Book, number: Size, at: Size, c
       and sheet.cues.is_empty() {
     cues_lead_to_places(book, count)
     prove places[number].dancer == dancer
+
+    // The whole sheet leads to this place, and hasn't moved the dancer since the phrase began.
     prove cues.follow(whole.cues, dancer, count) == places[number]
     cues.no_cue_is_no_move(whole.cues, dancer, book.piece.counts_before(at), count)
   }

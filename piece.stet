@@ -131,11 +131,7 @@ pub fn Piece.span(self, at: Size) -> Span fails PieceError {
 
   phrase = @phrases.get(at) else fail :no_such_phrase(at)
   var start = 0
-  for earlier in 0..at {
-    invariant start == @counts_before(earlier)
-
-    start += @phrases[earlier].length
-  }
+  for earlier in 0..at { start += @phrases[earlier].length }
 
   Span { phrase: at, phrase_name: phrase.name, first: start + 1, last: start + phrase.length }
 }
