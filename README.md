@@ -95,6 +95,25 @@ breaks while ranks are closed.
 With ranks closed, `remove_dancer` writes an absent dancer's changes into the phrases for good, as
 if they alone were absent. It's refused with `CastError::Broken` while the piece has a break.
 
+## A cue sheet for one phrase
+`phrase_cue_sheet(dancer, index)` gives the part of a dancer's sheet that falls in one phrase, with
+the same counts and words. It's a `PhraseCueSheet`, which prints like this:
+
+```text
+Cues for Nour in Parting
+  count 13 (Parting, 5): Nour enters
+    solo
+  count 16 (Parting, 8): Nour joins behind Salma
+    number 3 in Rami's line, right hand to Salma
+```
+
+It has a STOP line if the piece's first break is in that phrase or an earlier one. Otherwise, if the
+dancer sits the phrase out, `sits_out` is true and it says "offstage throughout". A dancer who just
+keeps their place on stage gets only the heading.
+
+A refusal is a `BookPhraseCueSheetFailure`. It holds a `CastError` for an unknown dancer, or else a
+`PieceError` for an index that isn't there.
+
 ## Calls on a Book
 | To | Call |
 |-|-|
@@ -103,7 +122,7 @@ if they alone were absent. It's refused with `CastError::Broken` while the piece
 | Dance it short-handed | `set_close_ranks`, and `changes` for what's different |
 | See a count | `formation_at` for the groups, `places_at` for everyone's neighbors |
 | See what breaks | `first_break`, or `breaks` for the later ones too |
-| Get cues, as data or text | `cue_sheet`, `cue_sheets` |
+| Get cues, as data or text | `cue_sheet`, `cue_sheets`, `phrase_cue_sheet` |
 | Read it back, as for saving | `dancers`, `absent`, `phrases`, `length`, `ranks_closed` |
 
 An edit that breaks a step is kept, so that you can mend the piece a step at a time. From that
@@ -115,7 +134,8 @@ for good, so if an understudy is to have their part, call `swap_parts` first.
 Each edit or look at a count runs through the piece afresh. With 200 dancers and 2,000 steps that
 takes about 4 ms, and all 200 cue sheets take about a second and 300 MB. Loading its 500 phrases one
 by one also takes about a second, and twice as many take four times as long. With ranks closed, a
-recheck and all the cue sheets take about the same, and a look at a count takes about 10 ms.
+recheck and all the cue sheets take about the same, and a look at a count takes about 10 ms. One
+dancer's sheet, whole or for a phrase, takes about 4 ms, or 10 ms with ranks closed.
 
 ## What's proved
 Several of these compare the library with model.stet, a plain statement of the two tables of moves
@@ -170,6 +190,12 @@ claimed separately, and the tests use a second model that knows only hands.
 - A dancer who follows their sheet is where `places_at` says, on every count that has a formation.
 - Cues are in order, at most one to a count, and list exactly the moves that change that dancer's
   place. A sheet names the first broken step, and has no cue from that count on.
+- A dancer's sheet for a phrase has exactly that phrase's cues from their whole sheet, unchanged and
+  in order. It stops where the whole sheet does, unless that's in a later phrase.
+- If it has `sits_out`, `places_at` puts the dancer offstage on each of the phrase's counts. If it has
+  no cue, no stop and no `sits_out`, they're on stage on each of them.
+- It's refused exactly when the dancer is unknown or the index isn't there, and reports the dancer
+  if both are wrong.
 
 **Edits**
 - An edit is refused only for a blank, repeated or unknown name, an index that isn't there, a phrase
