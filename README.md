@@ -138,14 +138,17 @@ recheck and all the cue sheets take about the same, and a look at a count takes 
 dancer's sheet, whole or for a phrase, takes about 4 ms, or 10 ms with ranks closed.
 
 ## What's proved
-Several of these compare the library with model.stet, a plain statement of the two tables of moves
-above that only claims use. They'd share a mistake in it, so each move's effect on the holds is
-claimed separately, and the tests use a second model that knows only hands.
+The proofs are about the data that each call returns. How it's printed is only tested, and that
+includes which lines a printed cue sheet shows.
+
+"The model" is model.stet, which restates the two tables of moves above for the proofs to check the
+library against. In case the model is wrong, each move's effect on the holds is also proved without
+it, and the tests use a second model that knows only hands.
 
 **Formations**
 - A count of the piece has a formation exactly when it comes before the first break. That formation
   is where the steps danced so far lead in the model, and `places_at` gives each dancer's place in it.
-- A count is said to be outside the piece exactly when it is, so that error never hides a break.
+- A count gives `OutsidePiece` exactly when it's below 1 or past the piece's end.
 - Each dancer of the cast is in exactly one line, circle or solo, or else in `offstage`, which is in
   the cast's order.
 - Each hand holds at most one other, and every hold is mutual.
@@ -162,26 +165,28 @@ claimed separately, and the tests use a second model that knows only hands.
 **Breaks**
 - Every written step is checked once, in order of count and then as listed.
 - `first_break`, and each edit, returns the first of them that can't be made, or none if all can.
-  `breaks` gives all that can't, if each is left out.
+  `breaks` gives all that can't be made, skipping each one and carrying on.
 - The reason given for a break is true of the stage just before that step, and is about a dancer or a
   hand that the step needs. With ranks closed, that's the full cast's stage.
 
 **Absences**
 - An absent dancer is never on stage, and the others in an entrance come on in the order written.
-- With close ranks off, however many are absent, `formation_at` gives the others the same groups, in
-  the same order, as it would with them there. That covers each count that has a formation both ways.
-- With it off, removing an absent dancer from the cast leaves the same groups on every count, and the
-  same steps broken. The phrases lose only that name from their entrances.
+- With close ranks off, those present keep their groups and their order, however many are absent.
+  That holds on each count that has a formation both with and without the absent dancers.
+- With close ranks off, removing an absent dancer from the cast leaves the same groups on every
+  count, and the same steps broken. The phrases lose only that name from their entrances.
 
 **With ranks closed**
 - No absence breaks a piece. `first_break` and `breaks` give just what they would with everyone there
   and the setting off, down to the reasons.
 - On every count that has a formation, each present dancer has the group that they'd have with
-  everyone there, in the same order, less those who are absent.
+  everyone there, less those who are absent. The order within each group is the same, though the
+  groups may be listed in another order.
 - Each step before the first break's count is danced or left out as the model says. Every step as
-  danced is a legal move for those present, and names nobody who is absent. Cues list those steps.
-- `changes` has exactly those of the steps that differ from what's written, in dance order. It's
-  empty with the setting off.
+  danced is a legal move for those present, and names nobody who is absent. Cues list those steps,
+  but a STOP gives its step as written.
+- `changes` lists exactly the steps before the first break's count that are altered or left out, in
+  dance order. It's empty with close ranks off.
 - Removing an absent dancer rewrites the steps as they'd be danced with that dancer alone absent, on
   the same counts and in their listed order. Afterward no step breaks, and every count's groups and
   everyone else's cue sheet are as they were.
@@ -192,29 +197,31 @@ claimed separately, and the tests use a second model that knows only hands.
   place. A sheet names the first broken step, and has no cue from that count on.
 - A dancer's sheet for a phrase has exactly that phrase's cues from their whole sheet, unchanged and
   in order. It stops where the whole sheet does, unless that's in a later phrase.
-- If it has `sits_out`, `places_at` puts the dancer offstage on each of the phrase's counts. If it has
-  no cue, no stop and no `sits_out`, they're on stage on each of them.
-- It's refused exactly when the dancer is unknown or the index isn't there, and reports the dancer
-  if both are wrong.
+- If a phrase's sheet has `sits_out` true, the dancer is offstage for the whole phrase. If that's
+  false and the sheet has no cue and no stop, they're on stage for the whole phrase.
+- A phrase's sheet is refused exactly when the dancer is unknown or the index isn't there. If both
+  are wrong, the dancer is reported.
 
 **Edits**
-- An edit is refused only for a blank, repeated or unknown name, an index that isn't there, a phrase
-  with no counts or a step outside them, more counts than 64 bits can number, or an absent dancer's
-  removal while ranks are closed and a step breaks, which gives the first break. It then changes
-  nothing.
-- Otherwise it makes just the change that was asked for. One dancer's absence, return or removal
-  leaves everyone else's as it was, and `absent` stays in the order that they were marked.
+- A refused edit changes nothing. An edit is refused only for:
+  - a blank, repeated or unknown name, or an index that isn't there;
+  - a phrase with no counts, or with a step outside them;
+  - a piece with more counts than an `i64` can number;
+  - removing an absent dancer while ranks are closed and a step breaks. The error gives the first break.
+- Any other edit makes just the change that was asked for. One dancer's absence, return or removal
+  doesn't change who else is absent, and `absent` stays in the order that they were marked.
 - Close ranks starts off, and only `set_close_ranks` switches it. That changes nothing else.
 
 No index or count in the library's own code goes out of range. The proofs take Stet's own library,
-such as its sort, as given, and end where an answer is handed to Rust.
+such as its sort, as given. They don't cover passing values to and from Rust, where an index above
+2^56 is refused with `InvalidArgument` before any of these rules applies.
 
 ## What's only tested
 - **Which reason a break gives, if several are true.** That every call gives the same one is tested
   by examples and on random pieces.
 - **That every step which would change no present dancer's place is left out,** by examples and on
   random pieces.
-- **Which error a refused name or phrase edit gives,** the numbers in `OutsidePiece`, all wording, and
-  the Rust caller, by examples.
+- **Which error a refused name or phrase edit gives,** the numbers in `OutsidePiece`, all printed
+  text, and the Rust caller, by examples.
 - **A large piece.** One of 200 dancers and 2,000 steps is run through the crate, with close ranks
   off and on. Its time and memory are only measured by hand.
