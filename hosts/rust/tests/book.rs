@@ -117,6 +117,44 @@ fn names_may_be_arabic() -> Outcome {
 }
 
 #[test]
+fn a_drawing_sets_each_arabic_name_apart() -> Outcome {
+    let layla = "ليلى";
+    let omar = "عمر";
+    let line = names(&[layla, omar, "Rami"]);
+    let mut book = Book::new(&line)?;
+    let steps = vec![
+        (1, Move::Enter(line)),
+        (2, Move::Circle(layla.into())),
+        (2, Move::Solo(omar.into())),
+    ];
+    assert_eq!(book.add_phrase(&phrase("Ring", 2, steps))?, None);
+    assert_eq!(
+        draw(&book.formation_at(1)?),
+        format!("\u{2068}{layla}\u{2069}-\u{2068}{omar}\u{2069}-Rami")
+    );
+    assert_eq!(
+        draw(&book.formation_at(2)?),
+        format!("(\u{2068}{layla}\u{2069}-Rami)  *\u{2068}{omar}\u{2069}*")
+    );
+    Ok(())
+}
+
+#[test]
+fn a_refusal_sets_an_arabic_name_apart() -> Outcome {
+    let omar = "عمر";
+    let message = format!("\u{2068}{omar}\u{2069} isn't in the cast");
+    let refusal = sample_piece()?.phrase_cue_sheet(omar, 0).unwrap_err();
+    assert_eq!(refusal.to_string(), message);
+
+    let refused = Command::new(env!("CARGO_BIN_EXE_rehearsal"))
+        .arg(omar)
+        .output()?;
+    assert_eq!(refused.status.code(), Some(2));
+    assert_eq!(String::from_utf8(refused.stderr)?, message + "\n");
+    Ok(())
+}
+
+#[test]
 fn the_caller_prints_cue_sheets_or_breaks() -> Outcome {
     let run = |absent: &[&str]| {
         Command::new(env!("CARGO_BIN_EXE_rehearsal"))

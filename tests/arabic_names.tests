@@ -1,0 +1,81 @@
+// One short piece, whose dancers and phrase are named in Arabic.
+
+import /cast { CastError, Dancer }
+import /dabke { Book }
+import /group { Place, Spot }
+import /piece { Phrase, Step }
+
+const layla: Dancer = "ليلى"
+const omar: Dancer = "عمر"
+const nour: Dancer = "نور"
+const opening_name: Text = "افتتاح"
+
+// Spells out a line in which capitals stand for Arabic, and ⟨ and ⟩ for the marks around a name.
+fn spelled(line: Str) -> Text {
+  line
+    .replace("⟨", "\u{2068}")
+    .replace("⟩", "\u{2069}")
+    .replace("LAYLA", layla)
+    .replace("OMAR", omar)
+    .replace("NOUR", nour)
+    .replace("OPENING", opening_name)
+}
+
+fn opening() -> Phrase {
+  steps: List<Step> = [
+    Step { count: 1, action: :enter([layla, omar]) },
+    Step { count: 2, action: :enter([nour]) },
+    Step { count: 5, action: :join(omar, nour) },
+    Step { count: 5, action: :circle(layla) },
+  ]
+  Phrase { name: opening_name, length: 8, steps }
+}
+
+fn sample() -> Book {
+  var book = Book.new([layla, omar, nour])
+  expect book.add_phrase(opening()) is none
+  book
+}
+
+test "each Arabic name on a sheet is set apart from the text around it" {
+  cues = [
+    "  count 1 (⟨OPENING⟩, 1): ⟨LAYLA⟩, ⟨OMAR⟩ enter",
+    "    number 2 in ⟨LAYLA⟩'s line, right hand to ⟨LAYLA⟩",
+    "  count 5 (⟨OPENING⟩, 5): ⟨NOUR⟩ joins behind ⟨OMAR⟩; ⟨LAYLA⟩ closes the circle",
+    "    number 2 in ⟨LAYLA⟩'s circle, right hand to ⟨LAYLA⟩, left hand to ⟨NOUR⟩",
+  ].join("\n")
+  expect "{sample().cue_sheet(omar)}" == spelled("Cues for ⟨OMAR⟩\n{cues}")
+  expect "{sample().phrase_cue_sheet(omar, 0)}" == spelled("Cues for ⟨OMAR⟩ in ⟨OPENING⟩\n{cues}")
+}
+
+test "Arabic names are set apart in a refusal, a break and the changes" {
+  var book = sample()
+  expect book.add_dancer(omar) fails :already_in_cast(name) and name == omar
+  expect "{CastError.already_in_cast(omar)}" == spelled("⟨OMAR⟩ is already in the cast")
+
+  first = book.mark_absent(omar) else panic("Nour joins behind him")
+  expect "{first}"
+    == spelled("count 5 (⟨OPENING⟩, 5): ⟨NOUR⟩ joins behind ⟨OMAR⟩, but ⟨OMAR⟩ is absent")
+
+  expect book.set_close_ranks(true) is none
+  expect book.changes().map(change => "{change}")
+    == [
+      "count 1 (⟨OPENING⟩, 1): ⟨LAYLA⟩, ⟨OMAR⟩ enter; now ⟨LAYLA⟩ enters",
+      "count 5 (⟨OPENING⟩, 5): ⟨NOUR⟩ joins behind ⟨OMAR⟩; now ⟨NOUR⟩ joins behind ⟨LAYLA⟩",
+    ].map(line => spelled(line))
+}
+
+test "names in the data stay as they're spelled" {
+  book = sample()
+  expect book.dancers() == [layla, omar, nour] and book.phrases() == [opening()]
+
+  (whole, slip) = (book.cue_sheet(omar), book.phrase_cue_sheet(omar, 0))
+  expect whole.dancer == omar and slip.dancer == omar and slip.phrase_name == opening_name
+  expect slip.cues == whole.cues and whole.cues.all(cue => cue.timing.phrase_name == opening_name)
+  expect whole.cues.flat_map(cue => cue.actions)
+    == [:enter([layla, omar]), :join(omar, nour), :circle(layla)]
+
+  spot = Spot { leader: layla, number: 2 }
+  expect whole.cues[1].place
+    == Place { dancer: omar, role: :in_circle(spot), right: layla, left: nour }
+}
