@@ -114,6 +114,14 @@ keeps their place on stage gets only the heading.
 A refusal is a `BookPhraseCueSheetFailure`. It holds a `CastError` for an unknown dancer, or else a
 `PieceError` for an index that isn't there.
 
+## Names in any script
+In all printed text, a dancer's or phrase's name that isn't all ASCII goes between Unicode's
+invisible marks U+2068 and U+2069, so an Arabic name stands where a Latin one would. A name that
+itself has a line break or such marks may still show oddly.
+
+Names in the data stay exactly as they're spelled. So where your program puts one in text of its own,
+add the marks too, as `draw` does in hosts/rust.
+
 ## Calls on a Book
 | To | Call |
 |-|-|
@@ -223,5 +231,7 @@ such as its sort, as given. They don't cover passing values to and from Rust, wh
   random pieces.
 - **Which error a refused name or phrase edit gives,** the numbers in `OutsidePiece`, all printed
   text, and the Rust caller, by examples.
+- **That every printed name which isn't all ASCII has its marks,** by examples and on random pieces.
+  No test lays the text out, which is up to whatever shows it.
 - **A large piece.** One of 200 dancers and 2,000 steps is run through the crate, with close ranks
   off and on. Its time and memory are only measured by hand.

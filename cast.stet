@@ -1,5 +1,6 @@
 // The dancers in a piece, and which of them are absent.
 
+import ./names { printed }
 import ./rehearsal { Break }
 
 // A dancer's name, in any script. Names are compared exactly as they're spelled.
@@ -17,8 +18,8 @@ pub CastError is Shown {
   fn text(self) -> Text {
     match self {
       :blank_name => "a dancer needs a name"
-      :already_in_cast(dancer) => "{dancer} is already in the cast"
-      :not_in_cast(dancer) => "{dancer} isn't in the cast"
+      :already_in_cast(dancer) => "{printed(dancer)} is already in the cast"
+      :not_in_cast(dancer) => "{printed(dancer)} isn't in the cast"
       :broken(first) => "the piece breaks at {first}"
     }
   }

@@ -5,6 +5,7 @@ part proofs/cues
 import ./cast { Cast, Dancer }
 import ./group { Place }
 import ./model { after_steps, broken_steps, moves_for, position_of, position_on, up_to }
+import ./names { printed }
 import ./piece { Span, TimedStep, Timing, in_dance_order }
 import ./rehearsal { Break, is_before }
 import ./stage { Move, Stage }
@@ -49,12 +50,14 @@ pub Cue is Shown {
 }
 
 pub CueSheet is Shown {
-  fn text(self) -> Text { sheet_text(@dancer, @cues, @stops_at, @cues.is_empty()) }
+  fn text(self) -> Text {
+    sheet_text(printed(@dancer), @cues, @stops_at, @cues.is_empty())
+  }
 }
 
 pub PhraseCueSheet is Shown {
   fn text(self) -> Text {
-    sheet_text("{@dancer} in {@phrase_name}", @cues, @stops_at, @sits_out)
+    sheet_text("{printed(@dancer)} in {printed(@phrase_name)}", @cues, @stops_at, @sits_out)
   }
 }
 

@@ -1,6 +1,7 @@
 // One line, circle or solo, and the holds within it.
 
 import ./cast { Dancer }
+import ./names { printed }
 
 pub type Shape = solo | line | circle
 
@@ -36,14 +37,18 @@ pub Place is Shown {
       :in_circle(spot) => spot.describe("circle")
     }
 
-    if @right is some(ahead) { text.add(", right hand to {ahead}") }
-    if @left is some(behind) { text.add(", left hand to {behind}") }
+    if @right is some(ahead) { text.add(", right hand to {printed(ahead)}") }
+    if @left is some(behind) { text.add(", left hand to {printed(behind)}") }
     text
   }
 }
 
 fn Spot.describe(self, shape: Str) -> Text {
-  if @number == 1 { "leading the {shape}" } else { "number {@number} in {@leader}'s {shape}" }
+  if @number == 1 {
+    "leading the {shape}"
+  } else {
+    "number {@number} in {printed(@leader)}'s {shape}"
+  }
 }
 
 // A line of these dancers, or a solo if there's just one.

@@ -4,6 +4,7 @@ part proofs/rewriting, proofs/spans
 
 import ./cast { Dancer }
 import ./model
+import ./names { printed }
 import ./stage { Move }
 
 pub data Step {
@@ -32,7 +33,7 @@ pub data Timing {
 }
 
 pub Timing is Shown {
-  fn text(self) -> Text { "count {@count} ({@phrase_name}, {@phrase_count})" }
+  fn text(self) -> Text { "count {@count} ({printed(@phrase_name)}, {@phrase_count})" }
 }
 
 // A step, with its index in its phrase's list.

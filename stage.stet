@@ -3,6 +3,7 @@
 import ./cast { Cast, Dancer }
 import ./group { Group, Place }
 import ./model { Chain, chains_of }
+import ./names { printed }
 
 pub type Move =
   // These dancers come on as a line, leader first, or one comes on as a solo. The line closes up
@@ -24,13 +25,13 @@ pub Move is Shown {
   fn text(self) -> Text {
     match self {
       :enter([]) => "an empty entrance"
-      :enter([dancer]) => "{dancer} enters"
-      :enter(dancers) => "{dancers.join(", ")} enter"
-      :exit(dancer) => "{dancer}'s group exits"
-      :split(dancer) => "{dancer} splits off and leads"
-      :join(tail, leader) => "{leader} joins behind {tail}"
-      :circle(leader) => "{leader} closes the circle"
-      :solo(dancer) => "{dancer} steps out for a solo"
+      :enter([dancer]) => "{printed(dancer)} enters"
+      :enter(dancers) => "{dancers.map(dancer => printed(dancer)).join(", ")} enter"
+      :exit(dancer) => "{printed(dancer)}'s group exits"
+      :split(dancer) => "{printed(dancer)} splits off and leads"
+      :join(tail, leader) => "{printed(leader)} joins behind {printed(tail)}"
+      :circle(leader) => "{printed(leader)} closes the circle"
+      :solo(dancer) => "{printed(dancer)} steps out for a solo"
     }
   }
 }
@@ -68,16 +69,19 @@ pub type Obstacle =
 pub Obstacle is Shown {
   fn text(self) -> Text {
     match self {
-      :not_in_cast(dancer) => "{dancer} isn't in the cast"
-      :absent(dancer) => "{dancer} is absent"
-      :offstage(dancer) => "{dancer} is offstage"
-      :enters_twice(dancer) => "{dancer} would be on stage twice"
+      :not_in_cast(dancer) => "{printed(dancer)} isn't in the cast"
+      :absent(dancer) => "{printed(dancer)} is absent"
+      :offstage(dancer) => "{printed(dancer)} is offstage"
+      :enters_twice(dancer) => "{printed(dancer)} would be on stage twice"
       :nobody_enters => "nobody is there to enter"
-      :left_hand_taken(dancer, holding) => "{dancer}'s left hand is holding {holding}"
-      :right_hand_taken(dancer, holding) => "{dancer}'s right hand is holding {holding}"
-      :same_line(tail, leader) => "{tail} and {leader} are the ends of the same line"
-      :nobody_ahead(dancer) => "{dancer} has nobody ahead to let go of"
-      :alone(dancer) => "{dancer} is dancing alone"
+      :left_hand_taken(dancer, holding) =>
+        "{printed(dancer)}'s left hand is holding {printed(holding)}"
+      :right_hand_taken(dancer, holding) =>
+        "{printed(dancer)}'s right hand is holding {printed(holding)}"
+      :same_line(tail, leader) =>
+        "{printed(tail)} and {printed(leader)} are the ends of the same line"
+      :nobody_ahead(dancer) => "{printed(dancer)} has nobody ahead to let go of"
+      :alone(dancer) => "{printed(dancer)} is dancing alone"
     }
   }
 }

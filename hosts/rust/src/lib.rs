@@ -50,13 +50,23 @@ pub fn sample_piece() -> Outcome<Book> {
     Ok(book)
 }
 
+/// Sets a name apart as the library's own text does, so that one in Arabic moves no other.
+fn printed(name: &str) -> String {
+    if name.is_ascii() {
+        name.into()
+    } else {
+        format!("\u{2068}{name}\u{2069}")
+    }
+}
+
 /// Draws each group leader first, with circles in parentheses and solos between stars.
 pub fn draw(formation: &Formation) -> String {
     if formation.groups.is_empty() {
         return "empty stage".into();
     }
     let groups = formation.groups.iter().map(|group| {
-        let dancers = group.dancers.join("-");
+        let names: Vec<_> = group.dancers.iter().map(|name| printed(name)).collect();
+        let dancers = names.join("-");
         match group.shape {
             Shape::Solo => format!("*{dancers}*"),
             Shape::Line => dancers,
