@@ -9,7 +9,7 @@ fn phrase(name: Str, length: Int, steps: [(Int, Move)]) -> Phrase {
   Phrase { name, length, steps: steps.map(((count, action)) => Step { count, action }) }
 }
 
-fn sample() -> Book {
+pub fn sample() -> Book {
   var book = Book.new(["Layla", "Omar", "Rami", "Salma", "Nour"])
   for written in [
     phrase("Opening", 8, [(1, :enter(["Layla", "Omar", "Rami", "Salma"]))]),
