@@ -187,13 +187,13 @@ export fn Book.remove_dancer(edit self, dancer: Dancer) -> Break? fails CastErro
     )
   }
 
-  // That breaks no step, moves nobody and changes nobody else's sheet.
-  claim if passes_on and succeeds { result is none } by {
-    removal_keeps_the_moves(self, old self, dancer)
+  // With ranks closed or not, an absent dancer leaves no broken step behind, and nobody moves.
+  claim if was_absent and succeeds { result is none } by {
+    if passes_on { removal_keeps_the_moves(self, old self, dancer) }
   }
 
   claim every count: Int {
-    if passes_on
+    if was_absent
         and succeeds
         and @formation_at(count) returns after
         and (old self).formation_at(count) returns before {
@@ -203,6 +203,7 @@ export fn Book.remove_dancer(edit self, dancer: Dancer) -> Break? fails CastErro
     if passes_on and succeeds { removal_keeps_the_groups(self, old self, dancer, count) }
   }
 
+  // With ranks closed, nobody else's sheet changes either.
   claim every other in @dancers() {
     if passes_on
         and succeeds
