@@ -7,7 +7,7 @@
 1. Each hand holds at most one other hand, and if I hold your hand, you hold mine.
 2. Lines join only at free ends: a join never makes anyone let go.
 3. Every dancer is in exactly one line, circle or solo, or else offstage.
-4. An absent dancer is never on stage, and the others keep their order. Removing that dancer from the cast moves nobody, and breaks no step that worked. With ranks closed, it changes nobody else's cue sheet either.
+4. An absent dancer is never on stage, and the others keep their order. Removing that dancer from the cast is either refused and changes nothing, or moves nobody and leaves a piece with no break. With ranks closed, it changes nobody else's cue sheet either.
 5. Steps are danced in order of count, and then as listed. After any edit or absence, the step that's reported is the first that no longer works, and no formation or cue is made up beyond it.
 6. If I follow my cue sheet, I'm where the book says I am on every count. A phrase's sheet starts from where the earlier phrases left me.
 7. An edit that's refused changes nothing, and one that's kept changes only what was asked for.
@@ -22,6 +22,7 @@
 - Everyone in a line faces the same way, with the leader at its right end, so a left hand never holds a left hand.
 - A step that names someone outside the cast is kept, and breaks. That holds for an entrance too.
 - Removing a dancer who is present leaves every step as written, so their entrances break too, and `add_dancer` mends them all.
+- Removing an absent dancer is refused while the piece has a break, even one that has nothing to do with them, with ranks closed or not. The error gives the first break.
 - An absence lasts for the whole piece, and never rewrites a step.
 - With close ranks off, nobody takes over a step. An entrance closes up around those who are absent, and breaks if that's all of them. Any other step that names one breaks. A cue quotes an entrance as it was written, and then gives the real neighbors.
 - A line or circle that's down to one dancer is a solo. A circle may be as small as two, who hold both hands.
@@ -47,4 +48,4 @@
   - A step is left out if it would change no present dancer's place, even if it names only those who are present.
 - With ranks closed, a formation lists its groups in the order that the steps as danced leave them, which may not be the full cast's. That order says nothing about where they stand, and removing an absent dancer doesn't change it.
 - The list of changes has each step that's danced otherwise than written, in dance order, and stops short of the first break's count. It's empty with close ranks off.
-- With ranks closed, removing an absent dancer passes on or deletes steps for good, as if that dancer alone were absent. All else in the phrases stays, in its listed order. It's refused while the piece has a break, and the error gives the first one.
+- With ranks closed, removing an absent dancer passes on or deletes steps for good, as if that dancer alone were absent. All else in the phrases stays, in its listed order.

@@ -93,7 +93,7 @@ A step that you've rewritten by hand around an absence may not work for the full
 breaks while ranks are closed.
 
 With ranks closed, `remove_dancer` writes an absent dancer's changes into the phrases for good, as
-if they alone were absent. It's refused with `CastError::Broken` while the piece has a break.
+if they alone were absent.
 
 ## A cue sheet for one phrase
 `phrase_cue_sheet(dancer, index)` gives the part of a dancer's sheet that falls in one phrase, with
@@ -137,7 +137,9 @@ An edit that breaks a step is kept, so that you can mend the piece a step at a t
 step's count on there are no formations, and cue sheets stop.
 
 `mark_present` undoes `mark_absent`. But `remove_dancer` takes an absent dancer out of the entrances
-for good, so if an understudy is to have their part, call `swap_parts` first.
+for good, so if an understudy is to have their part, call `swap_parts` first. With ranks closed or
+not, an absent dancer's removal is refused with `CastError::Broken` while the piece has a break. Close
+ranks, give the part to an understudy or mend the steps, and then remove them.
 
 Each edit or look at a count runs through the piece afresh. With 200 dancers and 2,000 steps that
 takes about 4 ms, and all 200 cue sheets take about a second and 300 MB. Loading its 500 phrases one
@@ -181,8 +183,9 @@ it, and the tests use a second model that knows only hands.
 - An absent dancer is never on stage, and the others in an entrance come on in the order written.
 - With close ranks off, those present keep their groups and their order, however many are absent.
   That holds on each count that has a formation both with and without the absent dancers.
-- With close ranks off, removing an absent dancer from the cast leaves the same groups on every
-  count, and the same steps broken. The phrases lose only that name from their entrances.
+- An absent dancer's removal is either refused and changes nothing, or leaves the same groups on
+  every count and a piece with no break. With close ranks off, the phrases lose only that name from
+  their entrances.
 
 **With ranks closed**
 - No absence breaks a piece. `first_break` and `breaks` give just what they would with everyone there
@@ -215,7 +218,7 @@ it, and the tests use a second model that knows only hands.
   - a blank, repeated or unknown name, or an index that isn't there;
   - a phrase with no counts, or with a step outside them;
   - a piece with more counts than an `i64` can number;
-  - removing an absent dancer while ranks are closed and a step breaks. The error gives the first break.
+  - removing an absent dancer while a step breaks. The error gives the first break.
 - Any other edit makes just the change that was asked for. One dancer's absence, return or removal
   doesn't change who else is absent, and `absent` stays in the order that they were marked.
 - Close ranks starts off, and only `set_close_ranks` switches it. That changes nothing else.

@@ -11,7 +11,7 @@ pub type CastError =
   | blank_name
   | already_in_cast(Dancer)
   | not_in_cast(Dancer)
-  // With ranks closed, an absent dancer can't be removed while a step breaks. This is the first.
+  // An absent dancer can't be removed while a step breaks. This is the first.
   | broken(Break)
 
 pub CastError is Shown {

@@ -145,12 +145,11 @@ export fn Book.add_dancer(edit self, dancer: Dancer) -> Break? fails CastError {
   @first_break()
 }
 
-// Takes a dancer out of the cast. If they were absent, it takes them out of the entrances too, so
-// those stay closed up. Every step that still names them breaks.
+// Takes a dancer out of the cast. If they were present, every step that names them breaks.
 //
-// With ranks closed, an absent dancer's steps are passed on or deleted instead, as if they alone
-// were absent. That's refused while the piece has a break, since nobody can take over from there
-// on.
+// An absent dancer is taken out of the entrances too, so those stay closed up. With ranks closed,
+// their steps are passed on or deleted, as if they alone were absent. Either way, it's refused
+// while the piece has a break, since their part could then be lost.
 export fn Book.remove_dancer(edit self, dancer: Dancer) -> Break? fails CastError {
   spec was_absent = (old self).absent().has(dancer)
   spec passes_on = was_absent and (old self).ranks_closed()
@@ -158,8 +157,8 @@ export fn Book.remove_dancer(edit self, dancer: Dancer) -> Break? fails CastErro
   claim if succeeds { result == @first_break() }
   claim succeeds
     == ((old self).dancers().has(dancer)
-      and not (passes_on and (old self).first_break() is not none))
-  claim (fails :broken(_)) == (passes_on and (old self).first_break() is not none)
+      and not (was_absent and (old self).first_break() is not none))
+  claim (fails :broken(_)) == (was_absent and (old self).first_break() is not none)
   claim if fails :broken(first) { first == (old self).first_break() }
   claim if succeeds {
     @dancers() == (old self).dancers().filter(other => other != dancer)
@@ -170,13 +169,15 @@ export fn Book.remove_dancer(edit self, dancer: Dancer) -> Break? fails CastErro
   }
 
   claim if not was_absent { @piece == old @piece }
-  claim if was_absent and not passes_on { @piece.enters_without(old @piece, dancer) }
+  claim if was_absent and not passes_on and succeeds { @piece.enters_without(old @piece, dancer) }
 
   // The others were already dancing without an absent dancer, so nothing changes for them.
   claim if was_absent and not passes_on {
     model.dance_alike(@cast, @piece.schedule(), old @cast, (old @piece).schedule())
   } by {
-    model.removal_changes_nothing(@cast, @piece, old @cast, old @piece, dancer)
+    if succeeds {
+      model.removal_changes_nothing(@cast, @piece, old @cast, old @piece, dancer)
+    }
   }
 
   // With ranks closed, the steps become what they'd be with that dancer alone absent.
@@ -216,8 +217,8 @@ export fn Book.remove_dancer(edit self, dancer: Dancer) -> Break? fails CastErro
   }
 
   if @cast.absent.has(dancer) {
+    if @first_break() is some(first) { fail :broken(first) }
     if @is_closing_ranks {
-      if @first_break() is some(first) { fail :broken(first) }
       @piece.keep_only(ranks.as_danced(@cast.in_full(), [dancer], @piece.schedule()))
     } else {
       @piece.drop_from_entrances(dancer)

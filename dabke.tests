@@ -119,24 +119,27 @@ test "the others stay in order when an absent dancer is removed from the cast" {
   expect book.lines_at(24) == ["Rami Salma Layla"]
 }
 
-test "a step that needs an absent dancer still breaks once they're removed" {
+test "an absent dancer isn't removed while a step breaks, whether or not it needs them" {
   var book = sample()
   _ = book.add_phrase(eight_counts("Guest", [(1, :enter(["Nour"]))]))
   expect verdict(book.mark_absent("Nour")) == "25: nobody is there to enter"
-  expect verdict(book.remove_dancer("Nour")) == "25: nobody is there to enter"
+  expect book.remove_dancer("Nour") fails :broken(first)
+    and verdict(first) == "25: nobody is there to enter"
   expect verdict(book.mark_absent("Rami")) == "9: Rami is absent"
-  expect verdict(book.remove_dancer("Rami")) == "9: Rami isn't in the cast"
+  _ = book.mark_absent("Omar")
+  expect book.remove_dancer(each("Rami", "Omar")) fails :broken(earlier)
+    and verdict(earlier) == "9: Rami is absent"
 }
 
 test "one dancer's return or removal leaves the others absent" {
   var book = sample()
-  for dancer in ["Omar", "Salma", "Nour"] { _ = book.mark_absent(dancer) }
-  _ = book.mark_present("Omar")
-  expect book.absent() == ["Salma", "Nour"]
+  for dancer in ["Salma", "Omar", "Nour"] { _ = book.mark_absent(dancer) }
+  _ = book.mark_present("Salma")
+  expect book.absent() == ["Omar", "Nour"]
   _ = book.remove_dancer("Nour")
-  expect book.absent() == ["Salma"]
+  expect book.absent() == ["Omar"]
   _ = book.remove_dancer("Layla")
-  expect book.absent() == ["Salma"]
+  expect book.absent() == ["Omar"]
 }
 
 test "a return or a new dancer reports the step that still breaks" {

@@ -55,6 +55,18 @@ type Edit =
   | shuffle_steps
   | add_step
 
+// Removes a dancer, unless they're absent and a step breaks, when it has to be refused. Returns the
+// first break either way.
+fn try_to_remove(edit book: Book, dancer: Dancer) -> Break? {
+  first = book.first_break()
+  if first is none or not book.absent().has(dancer) { return book.remove_dancer(dancer) }
+
+  before = copy book
+  expect book.remove_dancer(dancer) fails :broken(reported) and reported == first
+  expect book == before
+  first
+}
+
 // Returns the step that the edit reports as the first to break.
 fn apply(edit book: Book, change: Edit, edit rng: random.Rng) -> Break? {
   (dancers, phrases) = (book.dancers(), book.phrases())
@@ -67,7 +79,7 @@ fn apply(edit book: Book, change: Edit, edit rng: random.Rng) -> Break? {
     }
     :leave_or_rejoin => {
       dancer = anyone(edit rng)
-      if dancers.has(dancer) { book.remove_dancer(dancer) } else { book.add_dancer(dancer) }
+      if dancers.has(dancer) { try_to_remove(edit book, dancer) } else { book.add_dancer(dancer) }
     }
     :swap_parts =>
       book.swap_parts(dancers[rng.below(dancers.size)], dancers[rng.below(dancers.size)])
@@ -161,24 +173,24 @@ test "as far as a piece works without some dancers, the others keep their order"
   }
 }
 
-// Where each broken step is written.
-fn break_points(book: Book) -> List<(Timing, Size)> {
-  book.breaks().map(broken => (broken.step.timing, broken.step.index))
-}
-
-test "removing absent dancers moves nobody, and breaks or mends no step" (seed: Int) {
+test "an absent dancer's removal is refused, or else moves nobody and leaves no break" (seed: Int) {
   var rng = random.new(seed)
   var before = working_book(edit rng)
   for _ in 0..=rng.below(3) { _ = before.mark_absent(anyone(edit rng)) }
 
-  var after = copy before
-  for dancer in before.absent() {
-    first = after.remove_dancer(dancer)
-    expect break_points(after) == break_points(before)
-    end = if first is some(broken) { broken.step.timing.count - 1 } else { after.length() }
-    for count in 1..=end {
-      expect after.formation_at(count).groups == before.formation_at(count).groups
+  // Few whole pieces work without them, so try ever shorter ones.
+  for at in reverse 0..before.phrases().size {
+    var after = copy before
+    for dancer in before.absent() {
+      first = try_to_remove(edit after, dancer)
+      expect first == before.first_break()
+      if first is not none { continue }
+      for count in 1..=after.length() {
+        expect after.formation_at(count).groups == before.formation_at(count).groups
+      }
     }
+
+    _ = before.remove_phrase(at)
   }
 }
 
@@ -264,13 +276,7 @@ test "with ranks closed, places, cues, changes and breaks agree with the model a
   var book = short_handed_book(edit rng)
   compare_with_closed_ranks(book)
   for _ in 0..3 {
-    before = copy book
-    first = apply(edit book, Edit.all[rng.below(Edit.all.size)], edit rng) catch refusal {
-      expect refusal is CastError(:broken(reported)) and reported == before.first_break()
-      expect book == before
-      continue
-    }
-
+    first = apply(edit book, Edit.all[rng.below(Edit.all.size)], edit rng)
     expect first == book.first_break()
     compare_with_closed_ranks(book)
   }
