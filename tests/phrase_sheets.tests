@@ -29,6 +29,7 @@ test "a phrase's sheet has just its own cues, even if another phrase shares its 
   _ = book.replace_phrase(2, Phrase { ..book.phrases()[2], name: each("Finale", "Parting") })
   expect book.slip("Salma", 1).lines() == [
     "Cues for Salma in Parting",
+    "  start: number 4 in Layla's line, right hand to Rami",
     "  count 9 (Parting, 1): Rami splits off and leads",
     "    number 2 in Rami's line, right hand to Rami",
     "  count 16 (Parting, 8): Nour joins behind Salma",
@@ -47,16 +48,51 @@ test "a dancer sits out the phrases before their entrance" {
   ]
 }
 
-test "a dancer who keeps their place on stage isn't said to be offstage" {
-  expect sample().slip("Layla", 1) == "Cues for Layla in Parting"
+test "a dancer who is on stage is told where they start, with a cue or without" {
+  start = "  start: leading the line, left hand to Omar"
+  expect sample().slip("Layla", 1) == "Cues for Layla in Parting\n{start}"
+  expect sample().slip("Layla", 2).lines() == [
+    "Cues for Layla in Finale",
+    start,
+    "  count 20 (Finale, 4): Layla's group exits",
+    "    offstage",
+  ]
+}
+
+test "nobody has a start in the first phrase" {
+  book = sample()
+  for dancer in book.dancers() { expect not book.slip(dancer, 0).contains("start") }
+}
+
+test "a break on a phrase's first count leaves its start, but not the next phrase's" {
+  var book = sample()
+  _ = book.mark_absent("Rami")
+  stop = "  STOP at count 9 (Parting, 1): Rami splits off and leads, but Rami is absent"
+  expect book.slip("Salma", 1).lines()
+    == ["Cues for Salma in Parting", "  start: number 3 in Layla's line, right hand to Omar", stop]
+  expect book.slip("Salma", 2) == "Cues for Salma in Finale\n{stop}"
+
+  expect book.set_close_ranks(true) is none
+  expect book.slip("Salma", 2).lines() == [
+    "Cues for Salma in Finale",
+    "  start: leading the line, left hand to Nour",
+    "  count 17 (Finale, 1): Salma joins behind Omar",
+    "    number 3 in Layla's line, right hand to Omar, left hand to Nour",
+    "  count 20 (Finale, 4): Layla's group exits",
+    "    offstage",
+  ]
 }
 
 test "an exit on a phrase's first count is cued, and the next phrase is sat out" {
   var book = sample()
   expect book.replace_phrase(2, phrase("Off", 1, [(1, :exit("Layla"))])) is none
   expect book.add_phrase(phrase("Drums", 4, [])) is none
-  expect book.slip("Omar", 2).lines()
-    == ["Cues for Omar in Off", "  count 17 (Off, 1): Layla's group exits", "    offstage"]
+  expect book.slip("Omar", 2).lines() == [
+    "Cues for Omar in Off",
+    "  start: number 2 in Layla's line, right hand to Layla",
+    "  count 17 (Off, 1): Layla's group exits",
+    "    offstage",
+  ]
   expect book.slip("Omar", 3) == "Cues for Omar in Drums\n  offstage throughout"
 }
 
@@ -66,6 +102,7 @@ test "with ranks closed, a phrase's sheet gives the steps as they're danced" {
   expect book.set_close_ranks(true) is none
   expect book.slip("Salma", 1).lines() == [
     "Cues for Salma in Parting",
+    "  start: number 3 in Layla's line, right hand to Omar",
     "  count 9 (Parting, 1): Salma splits off and leads",
     "    solo",
     "  count 16 (Parting, 8): Nour joins behind Salma",
@@ -87,6 +124,7 @@ test "the first break stops the sheets of its own phrase and the later ones" {
   ]
   expect book.slip("Rami", 1).lines() == [
     "Cues for Rami in Parting",
+    "  start: number 3 in Layla's line, right hand to Omar",
     "  count 9 (Parting, 1): Rami splits off and leads",
     "    solo",
     stop,

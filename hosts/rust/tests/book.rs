@@ -89,6 +89,7 @@ fn a_phrase_has_its_own_cue_sheet() -> Outcome {
     assert_eq!(sheet.cues, book.cue_sheet("Salma")?.cues[1..2]);
     let expected = [
         "Cues for Salma in Parting",
+        "  start: number 5 in Layla's line, right hand to Rami, left hand to Yusuf",
         "  count 9 (Parting, 1): Rami splits off and leads",
         "    number 2 in Rami's line, right hand to Rami, left hand to Yusuf",
     ];
