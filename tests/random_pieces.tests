@@ -325,6 +325,19 @@ test "with ranks closed, a removal writes in that dancer's changes, and nobody e
   }
 }
 
+// The words for where a dancer is on a count, going only by a printed sheet.
+fn read_place(sheet: Str, count: Int) -> Text {
+  var place: Text = "offstage"
+  for line in sheet.lines() {
+    if line.strip_prefix("  count ")?.cut(' ').0.to_int() is some(cued) and cued > count { break }
+    if (line.strip_prefix("  start: ") else line.strip_prefix("    ")) is some(words) {
+      place = words
+    }
+  }
+
+  place
+}
+
 // Checks everyone's sheet for each phrase against their whole sheet, and against their places.
 fn compare_phrase_sheets(book: Book) {
   first = book.first_break()
@@ -344,6 +357,10 @@ fn compare_phrase_sheets(book: Book) {
       for _ in 0..phrase.length {
         count += 1
         sits_out = sits_out and book.places_at(count)[number].role == :offstage
+
+        // The printed sheet is enough by itself, on each count before the first break.
+        if first is some(broken) and broken.step.timing.count <= count { continue }
+        expect read_place("{sheet}", count) == "{book.places_at(count)[number]}"
       }
 
       expect sheet.sits_out == sits_out
