@@ -1,7 +1,7 @@
 # Notes
 
 ## Open questions about the spec
-- What should a phrase's sheet say to a dancer who is on stage but has no cue in it, such as a leader whose line splits further back? They aren't sitting it out, so "offstage throughout" would send them to the wings, against rule 6. No other words were given, so for now they get just the heading. A line such as "keep your place" may be kinder.
+None.
 
 ## Rules that must always hold
 1. Each hand holds at most one other hand, and if I hold your hand, you hold mine.
@@ -9,7 +9,7 @@
 3. Every dancer is in exactly one line, circle or solo, or else offstage.
 4. An absent dancer is never on stage, and the others keep their order. Removing that dancer from the cast is either refused and changes nothing, or moves nobody and leaves a piece with no break. With ranks closed, it changes nobody else's cue sheet either.
 5. Steps are danced in order of count, and then as listed. After any edit or absence, the step that's reported is the first that no longer works, and no formation or cue is made up beyond it.
-6. If I follow my cue sheet, I'm where the book says I am on every count. A phrase's sheet starts from where the earlier phrases left me.
+6. If I follow my cue sheet, I'm where the book says I am on every count that it covers, even if a phrase's slip is all that I have.
 7. An edit that's refused changes nothing, and one that's kept changes only what was asked for.
 8. With ranks closed, no absence breaks a piece. On every count that has a formation, those present have the groups and order that they'd have with everyone there.
 9. With ranks closed, every step as danced is a legal move for those present.

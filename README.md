@@ -100,16 +100,20 @@ if they alone were absent.
 the same counts and words. It's a `PhraseCueSheet`, which prints like this:
 
 ```text
-Cues for Nour in Parting
-  count 13 (Parting, 5): Nour enters
-    solo
+Cues for Salma in Parting
+  start: number 4 in Layla's line, right hand to Rami
+  count 9 (Parting, 1): Rami splits off and leads
+    number 2 in Rami's line, right hand to Rami
   count 16 (Parting, 8): Nour joins behind Salma
-    number 3 in Rami's line, right hand to Salma
+    number 2 in Rami's line, right hand to Rami, left hand to Nour
 ```
 
+Its `start` is the `Place` where the earlier phrases leave the dancer, even if they have a cue, or
+the piece breaks, on the phrase's first count. There's none if they're offstage as it begins, or if
+the first break is in an earlier phrase.
+
 It has a STOP line if the piece's first break is in that phrase or an earlier one. Otherwise, if the
-dancer sits the phrase out, `sits_out` is true and it says "offstage throughout". A dancer who just
-keeps their place on stage gets only the heading.
+dancer sits the phrase out, `sits_out` is true and it says "offstage throughout".
 
 A refusal is a `BookPhraseCueSheetFailure`. It holds a `CastError` for an unknown dancer, or else a
 `PieceError` for an index that isn't there.

@@ -27,13 +27,15 @@ pub data CueSheet {
   stops_at: Break?,
 }
 
-// The part of a dancer's sheet that falls in one phrase. Until its first cue, they stay where the
-// earlier phrases left them.
+// The part of a dancer's sheet that falls in one phrase. Until its first cue, they're at its start,
+// or offstage if it has none.
 pub data PhraseCueSheet {
   dancer: Dancer,
   // The index of the phrase, from 0.
   phrase: Size,
   phrase_name: Text,
+  // Where the earlier phrases leave the dancer, unless that's offstage or one of them breaks.
+  start: Place?,
   cues: List<Cue>,
   // The piece's first broken step, unless it comes after the phrase.
   stops_at: Break?,
@@ -51,18 +53,20 @@ pub Cue is Shown {
 
 pub CueSheet is Shown {
   fn text(self) -> Text {
-    sheet_text(printed(@dancer), @cues, @stops_at, @cues.is_empty())
+    sheet_text(printed(@dancer), none, @cues, @stops_at, @cues.is_empty())
   }
 }
 
 pub PhraseCueSheet is Shown {
   fn text(self) -> Text {
-    sheet_text("{printed(@dancer)} in {printed(@phrase_name)}", @cues, @stops_at, @sits_out)
+    title = "{printed(@dancer)} in {printed(@phrase_name)}"
+    sheet_text(title, @start, @cues, @stops_at, @sits_out)
   }
 }
 
-fn sheet_text(title: Str, cues: [Cue], stops_at: Break?, sits_out: Bool) -> Text {
+fn sheet_text(title: Str, start: Place?, cues: [Cue], stops_at: Break?, sits_out: Bool) -> Text {
   var text = "Cues for {title}"
+  if start is some(place) { text.add("\n  start: {place}") }
   for cue in cues { text.add("\n  {cue}") }
   if stops_at is some(first) {
     text.add("\n  STOP at {first}")
@@ -189,23 +193,38 @@ pub fn sheet(cast: Cast, steps: [TimedStep], dancer: Dancer) -> CueSheet {
 // Cuts a whole sheet down to one phrase.
 pub fn CueSheet.cut_to(self, span: Span) -> PhraseCueSheet {
   claim result.sits_out
-      == (result.cues.is_empty()
-        and result.stops_at is none
-        and follow(@cues, @dancer, span.first - 1).role == :offstage) by {
-    latest_is_last_before(@cues, span.first)
-  }
+    == (result.cues.is_empty()
+      and result.stops_at is none
+      and follow(@cues, @dancer, span.first - 1).role == :offstage)
 
   cues = @cues.filter(cue => span.first <= cue.timing.count <= span.last)
   stops = @stops_at is some(first) and first.step.timing.count <= span.last
-  previous = @cues.last_where(cue => cue.timing.count < span.first)
-  starts_on_stage = previous is some(cue) and cue.place.role != :offstage
-  sits_out = cues.is_empty() and not starts_on_stage and not stops
+  start = @place_before(span.first)
+  sits_out = cues.is_empty() and start is none and not stops
   PhraseCueSheet {
     dancer: @dancer,
     phrase: span.phrase,
     phrase_name: span.phrase_name,
+    start,
     cues,
     stops_at: if stops { @stops_at } else { none },
     sits_out,
   }
+}
+
+// The dancer's place just before a count, or none if they're offstage or the sheet has stopped.
+fn CueSheet.place_before(self, count: Int) -> Place? {
+  spec place = follow(@cues, @dancer, count - 1)
+
+  claim if is_before(count - 1, @stops_at) and place.role != :offstage {
+    result == place
+  } else {
+    result is none
+  } by {
+    latest_is_last_before(@cues, count)
+  }
+
+  if @stops_at is some(first) and first.step.timing.count < count { return none }
+  previous = try @cues.last_where(cue => cue.timing.count < count)
+  if previous.place.role == :offstage { none } else { previous.place }
 }

@@ -352,6 +352,13 @@ fn compare_phrase_sheets(book: Book) {
       expect sheet.cues == whole.cues.filter(cue => cue.timing.phrase == at)
       expect sheet.stops_at == if stops { first } else { none }
 
+      if at == 0 or (first is some(broken) and broken.step.timing.phrase < at) {
+        expect sheet.start is none
+      } else {
+        place = book.places_at(count)[number]
+        expect sheet.start == if place.role == :offstage { none } else { place }
+      }
+
       // A dancer who enters and exits on one count is in no formation, but has a cue.
       var sits_out = not stops and sheet.cues.is_empty()
       for _ in 0..phrase.length {

@@ -87,6 +87,7 @@ fn a_phrase_has_its_own_cue_sheet() -> Outcome {
     let book = sample_piece()?;
     let sheet = book.phrase_cue_sheet("Salma", 1)?;
     assert_eq!(sheet.cues, book.cue_sheet("Salma")?.cues[1..2]);
+    assert_eq!(sheet.start.as_ref(), Some(&book.places_at(8)?[4]));
     let expected = [
         "Cues for Salma in Parting",
         "  start: number 5 in Layla's line, right hand to Rami, left hand to Yusuf",

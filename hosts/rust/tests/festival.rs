@@ -43,6 +43,8 @@ fn check_last_phrase_sheet(book: &Book) -> Outcome {
     let sheet = timed("one phrase's", || book.phrase_cue_sheet(&name, PHRASES))?;
     cues.retain(|cue| cue.timing.phrase == PHRASES);
     assert_eq!(sheet.cues, cues);
+    let places = book.places_at(book.length()? - 8)?;
+    assert_eq!(sheet.start.as_ref(), places.last());
     assert!(!sheet.sits_out);
     Ok(())
 }
