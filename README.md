@@ -208,6 +208,9 @@ it, and the tests use a second model that knows only hands.
 
 **Cue sheets**
 - A dancer who follows their sheet is where `places_at` says, on every count that has a formation.
+  On a phrase's counts, that's so even if they have only that phrase's sheet.
+- A phrase's `start` is the dancer's place on the count before it. There's none exactly when they're
+  offstage then, or it's the first phrase, or the piece breaks before it.
 - Cues are in order, at most one to a count, and list exactly the moves that change that dancer's
   place. A sheet names the first broken step, and has no cue from that count on.
 - A dancer's sheet for a phrase has exactly that phrase's cues from their whole sheet, unchanged and

@@ -79,7 +79,16 @@ fn sheet_text(title: Str, start: Place?, cues: [Cue], stops_at: Break?, sits_out
 
 // Where a dancer is on a count, going only by their cues.
 pub spec fn follow(cues: [Cue], dancer: Dancer, count: Int) -> Place {
-  latest(cues, count)?.place else Place { dancer, role: :offstage, right: none, left: none }
+  latest(cues, count)?.place else offstage(dancer)
+}
+
+// Where a dancer is on a count of a phrase, going only by their sheet for that phrase.
+pub spec fn PhraseCueSheet.follow(self, count: Int) -> Place {
+  latest(@cues, count)?.place else @start else offstage(@dancer)
+}
+
+spec fn offstage(dancer: Dancer) -> Place {
+  Place { dancer, role: :offstage, right: none, left: none }
 }
 
 spec fn latest(cues: [Cue], count: Int) -> Cue? {

@@ -457,8 +457,61 @@ pub proof fn cues_lead_to_places(book: Book, count: Int) {
   }
 }
 
-// If my sheet says that I sit a phrase out, I'm offstage on each of its counts. If it says nothing
-// at all, I'm on stage on each of them.
+// That's so even if a phrase's sheet is all that I have.
+pub proof fn a_slip_is_enough(book: Book, number: Size, at: Size, count: Int) {
+  require number < book.dancers().size, at < book.phrases().size
+  require book.piece.counts_before(at) < count <= book.piece.counts_before(at + 1)
+
+  claim if book.phrase_cue_sheet(book.dancers()[number], at) returns sheet
+      and book.places_at(count) returns places {
+    sheet.follow(count) == places[number]
+  }
+
+  dancer = book.dancers()[number]
+  if book.phrase_cue_sheet(dancer, at) returns sheet
+      and book.places_at(count) returns places
+      and book.cue_sheet(dancer) returns whole
+      and book.piece.span(at) returns span {
+    cues_lead_to_places(book, count)
+    prove places[number].dancer == dancer
+    prove cues.follow(whole.cues, dancer, count) == places[number]
+    prove is_before(count, whole.stops_at)
+    cues.cut_leads_alike(whole, book.cast, book.script().steps, span, count)
+    prove sheet == whole.cut_to(span)
+    prove sheet.follow(count) == cues.follow(whole.cues, dancer, count)
+  }
+}
+
+// A phrase's sheet has a start just if the count before it has a formation with me on stage, and
+// it's my place there.
+pub proof fn start_is_the_place_before(book: Book, number: Size, at: Size, count: Int) {
+  require number < book.dancers().size, at < book.phrases().size
+  require count == book.piece.counts_before(at)
+
+  claim if book.phrase_cue_sheet(book.dancers()[number], at) returns sheet
+      and book.places_at(count) returns places {
+    sheet.start == if places[number].role == :offstage { none } else { places[number] }
+  }
+
+  claim if book.phrase_cue_sheet(book.dancers()[number], at) returns sheet
+      and book.first_break() returns first
+      and (at == 0 or not is_before(count, first)) {
+    sheet.start is none
+  }
+
+  dancer = book.dancers()[number]
+  if book.places_at(count) returns places and book.cue_sheet(dancer) returns whole {
+    cues_lead_to_places(book, count)
+    prove places[number].dancer == dancer
+    prove cues.follow(whole.cues, dancer, count) == places[number]
+    prove is_before(count, whole.stops_at)
+  }
+
+  everyone_starts_offstage(book, dancer)
+}
+
+// If my sheet says that I sit a phrase out, I'm offstage on each of its counts. If it doesn't, and
+// has no cue or stop, I'm on stage on each of them.
 pub proof fn sitting_out_is_being_offstage(book: Book, number: Size, at: Size, count: Int) {
   require number < book.dancers().size, at < book.phrases().size
   require book.piece.counts_before(at) < count <= book.piece.counts_before(at + 1)

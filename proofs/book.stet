@@ -115,3 +115,20 @@ proof fn span_picks_out_its_phrase(book: Book, dancer: Dancer, at: Size) {
     )
   }
 }
+
+proof fn everyone_starts_offstage(book: Book, dancer: Dancer) {
+  claim if book.cue_sheet(dancer) returns whole {
+    cues.follow(whole.cues, dancer, 0).role == :offstage
+  }
+
+  if book.cue_sheet(dancer) returns whole {
+    if book.ranks_closed() {
+      working = rehearsal.steps_before(book.piece.schedule(), book.first_break())
+      model.danced_steps_keep_time(book.checked_cast(), book.absent(), working)
+    }
+
+    prove every step in book.script().steps { step.timing.count >= 1 }
+    prove every cue in whole.cues { cue.timing.count >= 1 }
+    cues.latest_is_a_cue(whole.cues, 0)
+  }
+}

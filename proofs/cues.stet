@@ -182,8 +182,8 @@ proof fn cue_is_latest(cues: [Cue], cue: Cue) {
   if cues[cues.size - 1] != cue { cue_is_latest(cues[..cues.size - 1], cue) }
 }
 
-proof fn latest_is_a_cue(cues: [Cue], count: Int) {
-  claim if latest(cues, count) is some(cue) { cues.has(cue) }
+pub proof fn latest_is_a_cue(cues: [Cue], count: Int) {
+  claim if latest(cues, count) is some(cue) { cues.has(cue) and cue.timing.count <= count }
 
   if cues.size > 0 { latest_is_a_cue(cues[..cues.size - 1], count) }
 }
@@ -216,4 +216,37 @@ pub proof fn no_cue_is_no_move(cues: [Cue], dancer: Dancer, count: Int, later: I
   if cues.size > 0 {
     no_cue_is_no_move(cues[..cues.size - 1], dancer, count, later)
   }
+}
+
+// The latest cue on a count of a phrase is one of its own, or else the last one before it.
+proof fn latest_is_in_span_or_before(cues: [Cue], span: Span, count: Int) {
+  require have_rising_counts(cues), span.first <= count <= span.last
+
+  spec own = cues.filter(cue => span.first <= cue.timing.count <= span.last)
+  claim latest(cues, count) == (latest(own, count) else latest(cues, span.first - 1))
+
+  if cues.size > 0 {
+    latest_is_in_span_or_before(cues[..cues.size - 1], span, count)
+  }
+}
+
+// On a phrase's counts, its part of a sheet leads where the whole one does.
+pub proof fn cut_leads_alike(
+  whole: CueSheet,
+  cast: Cast,
+  steps: [TimedStep],
+  span: Span,
+  count: Int,
+) {
+  require whole.is_for(cast, steps, whole.dancer)
+  require span.first <= count <= span.last, is_before(count, whole.stops_at)
+
+  claim whole.cut_to(span).follow(count) == follow(whole.cues, whole.dancer, count)
+
+  latest_is_in_span_or_before(whole.cues, span, count)
+
+  // Having no start loses nothing, since a dancer who is offstage holds no hand.
+  before = follow(whole.cues, whole.dancer, span.first - 1)
+  prove are_right_on(whole.cues, cast, steps, whole.dancer, span.first - 1)
+  prove if before.role == :offstage { before == offstage(whole.dancer) }
 }
