@@ -203,3 +203,16 @@ test "a sheet gives no cue for a count that only half works" {
     "  STOP at count 25 (Guest, 1): Nour closes the circle, but Nour is dancing alone",
   ]
 }
+
+test "a name that's only direction marks and spaces is blank" {
+  name: Dancer = each("\u{200f}", "\u{61c}", " \u{200e} ", "\u{2067}\u{2069}")
+  var book = sample()
+  expect book.add_dancer(name) fails :blank_name
+  expect Book.new(["Layla", name]) fails :blank_name
+}
+
+test "a name with a direction mark is another dancer's" {
+  var book = sample()
+  expect book.add_dancer("Omar\u{200f}") is none
+  expect book.dancers() == sample().dancers() + ["Omar\u{200f}"]
+}
