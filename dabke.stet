@@ -9,6 +9,7 @@ import ./cast { Cast, CastError, Dancer }
 import ./cues { CueSheet, PhraseCueSheet }
 import ./group { Place }
 import ./model { chains_of }
+import ./names
 import ./piece { Phrase, Piece, PieceError, TimedStep }
 import ./ranks { Change }
 import ./rehearsal { Break, is_before }
@@ -41,7 +42,7 @@ CountError is Shown {
 // A book with no phrases yet, all of these dancers present, and close ranks off.
 export fn Book.new(dancers: [Dancer]) -> Book fails CastError {
   claim succeeds
-    == every dancer in dancers { not dancer.is_blank() and dancers.count_of(dancer) == 1 }
+    == every dancer in dancers { names.is_visible(dancer) and dancers.count_of(dancer) == 1 }
 
   claim if succeeds {
     result.dancers() == dancers and result.absent().is_empty() and result.phrases().is_empty()
@@ -137,7 +138,7 @@ export fn Book.move_phrase(edit self, from: Size, to: Size) -> Break? fails Piec
 
 export fn Book.add_dancer(edit self, dancer: Dancer) -> Break? fails CastError {
   claim if succeeds { result == @first_break() }
-  claim succeeds == (not dancer.is_blank() and not (old self).dancers().has(dancer))
+  claim succeeds == (names.is_visible(dancer) and not (old self).dancers().has(dancer))
   claim if succeeds { @dancers() == (old self).dancers() + [dancer] }
   claim @absent() == (old self).absent() and @piece == old @piece
 

@@ -5,3 +5,12 @@
 pub fn printed(name: Str) -> Text {
   if name.bytes.is_ascii() { name } else { "\u{2068}{name}\u{2069}" }
 }
+
+// Whether a name has anything in it besides blanks and direction marks.
+pub spec fn is_visible(name: Str) -> Bool {
+  any code in utf8_chars(name) {
+    not is_blank_char(code)
+      and not (code == 0x61c or 0x200e <= code <= 0x200f)
+      and not (0x202a <= code <= 0x202e or 0x2066 <= code <= 0x2069)
+  }
+}
