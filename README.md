@@ -126,6 +126,10 @@ itself has a line break or such marks may still show oddly.
 Names in the data stay exactly as they're spelled. So where your program puts one in text of its own,
 add the marks too, as `draw` does in hosts/rust.
 
+A dancer's name is refused as blank if it has only white space, zero-width characters (U+200B to
+U+200D, U+2060 and U+FEFF) and direction marks (U+061C, U+200E, U+200F, U+202A to U+202E, and U+2066
+to U+2069). Other names are compared exactly as they're spelled, marks and all.
+
 ## Calls on a Book
 | To | Call |
 |-|-|

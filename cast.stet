@@ -49,7 +49,7 @@ pub fn Cast.check_has(self, dancer: Dancer) fails CastError {
 }
 
 pub fn Cast.add(edit self, dancer: Dancer) fails CastError {
-  if dancer.is_blank() { fail :blank_name }
+  if names.is_blank(dancer) { fail :blank_name }
   if @dancers.has(dancer) { fail :already_in_cast(dancer) }
   @dancers.push(dancer)
 }

@@ -14,3 +14,13 @@ pub spec fn is_visible(name: Str) -> Bool {
       and not (0x202a <= code <= 0x202e or 0x2066 <= code <= 0x2069)
   }
 }
+
+pub fn is_blank(name: Str) -> Bool {
+  claim result == not is_visible(name)
+
+  name.char_list().all(char => is_direction_mark(char) or "{char}".is_blank())
+}
+
+fn is_direction_mark(char: Char) -> Bool {
+  char is '\u{61c}' | '\u{200e}' | '\u{200f}' | '\u{202a}'..='\u{202e}' | '\u{2066}'..='\u{2069}'
+}
