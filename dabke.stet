@@ -450,7 +450,6 @@ pub proof fn cues_lead_to_places(book: Book, count: Int) {
       and book.cue_sheets() returns sheets
       and book.script() returns script {
     prove every at, sheet in sheets { sheet.is_for(book.cast, script.steps, book.dancers()[at]) }
-    prove every sheet in sheets { is_before(count, sheet.stops_at) }
     prove every at, sheet in sheets {
       model.position_of(cues.follow(sheet.cues, sheet.dancer, count))
         == model.position_of(places[at])
@@ -475,11 +474,9 @@ pub proof fn a_slip_is_enough(book: Book, number: Size, at: Size, count: Int) {
       and book.piece.span(at) returns span {
     cues_lead_to_places(book, count)
     prove places[number].dancer == dancer
-    prove cues.follow(whole.cues, dancer, count) == places[number]
     prove is_before(count, whole.stops_at)
     cues.cut_leads_alike(whole, book.cast, book.script().steps, span, count)
     prove sheet == whole.cut_to(span)
-    prove sheet.follow(count) == cues.follow(whole.cues, dancer, count)
   }
 }
 
@@ -503,9 +500,7 @@ pub proof fn start_is_the_place_before(book: Book, number: Size, at: Size, count
   dancer = book.dancers()[number]
   if book.places_at(count) returns places and book.cue_sheet(dancer) returns whole {
     cues_lead_to_places(book, count)
-    prove places[number].dancer == dancer
     prove cues.follow(whole.cues, dancer, count) == places[number]
-    prove is_before(count, whole.stops_at)
   }
 
   everyone_starts_offstage(book, dancer)

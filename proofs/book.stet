@@ -1,5 +1,5 @@
 // Why nobody else notices when an absent dancer is removed from a book with ranks closed, and why
-// a phrase's counts pick out just its own cues.
+// a phrase's counts pick out just its own cues and its start.
 
 part of dabke
 
@@ -128,7 +128,6 @@ proof fn everyone_starts_offstage(book: Book, dancer: Dancer) {
     }
 
     prove every step in book.script().steps { step.timing.count >= 1 }
-    prove every cue in whole.cues { cue.timing.count >= 1 }
     cues.latest_is_a_cue(whole.cues, 0)
   }
 }

@@ -1,4 +1,5 @@
-// Lemmas about writing a cue sheet a count at a time, and about when two sheets are the same.
+// Lemmas about writing a cue sheet a count at a time, when two sheets are the same, and cutting one
+// down to a phrase.
 
 part of cues
 
@@ -161,7 +162,6 @@ proof fn cue_is_on_both(
   cue_is_latest(cues, cue)
   latest_is_a_cue(others, count)
   if latest(others, count) is some(twin) {
-    prove twin.timing.count == count and twin.actions == cue.actions
     prove any step in steps { step.timing == twin.timing }
     prove any step in steps { step.timing == cue.timing }
     prove twin.timing == cue.timing
