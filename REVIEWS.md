@@ -110,3 +110,7 @@ These follow the five above. The last two are as the rules in NOTES.md and READM
    joins put Nour between them. With Nour absent and ranks closed, Rami's cue is "Rami splits off and
    leads; Rami joins behind Omar", which leaves him where he was. Removing Nour writes that pair of
    steps into the phrase for good.
+
+## The owner's answers
+The ticket "Four faults" had the bug above fixed, and settled questions 1, 2, 4 and 6. NOTES.md and
+README.md have the rules. Questions 3, 5, 7 and 8 stand as built.
