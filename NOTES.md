@@ -14,7 +14,7 @@ None.
 8. With ranks closed, no absence breaks a piece. On every count that has a formation, those present have the groups and order that they'd have with everyone there.
 9. With ranks closed, every step as danced is a legal move for those present.
 10. Every cue on a dancer's whole sheet is on their sheet for its phrase, unchanged and in order. Phrases' sheets make no difference to the whole one.
-11. Wherever a name is printed, its script never moves another name or a number.
+11. Wherever a name is printed, its script never moves another name or a number. README.md gives the one limit.
 
 ## Other rules
 - Everyone starts offstage, and the formation on a count is the one after all of that count's steps.
