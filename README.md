@@ -155,6 +155,9 @@ by one also takes about a second, and twice as many take four times as long. Wit
 recheck and all the cue sheets take about the same, and a look at a count takes about 10 ms. One
 dancer's sheet, whole or for a phrase, takes about 4 ms, or 10 ms with ranks closed.
 
+Those times are for a piece with one entrance. If all 2,000 steps are entrances and exits, all the
+cue sheets take about 2 s for lines of 20, and 15 s and 4 GB for one line of 200.
+
 ## What's proved
 The proofs are about the data that each call returns. How it's printed is only tested, and that
 includes which lines a printed cue sheet shows.
