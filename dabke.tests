@@ -1,87 +1,62 @@
-import ./piece { Step }
-import ./stage { Move }
-
-fn eight_counts(name: Str, steps: [(Int, Move)]) -> Phrase {
-  Phrase { name, length: 8, steps: steps.map(((count, action)) => Step { count, action }) }
-}
-
-// Four dancers enter, split in two, rejoin the other way around and make a circle. Nour has no
-// part.
-fn sample() -> Book {
-  var book = Book.new(["Layla", "Omar", "Rami", "Salma", "Nour"])
-  _ = book.add_phrase(eight_counts("Entrance", [(2, :enter(["Layla", "Omar", "Rami", "Salma"]))]))
-  _ = book.add_phrase(eight_counts("Parting", [(1, :split("Rami"))]))
-  _ = book.add_phrase(eight_counts("Return", [(1, :join("Salma", "Layla")), (5, :circle("Rami"))]))
-  book
-}
-
-fn Book.lines_at(self, count: Int) -> List<Text> {
-  @formation_at(count).groups.map(group => group.dancers.join(" "))
-}
+import /tests/helpers { phrase, sketch, verdict }
+import /tests/samples { circle_piece }
 
 test "a formation lasts from its step until the next" {
-  book = sample()
+  book = circle_piece()
   expect book.first_break() is none and book.breaks().is_empty()
   expect book.formation_at(1).offstage == book.dancers()
-  expect book.lines_at(each(2, 8)) == ["Layla Omar Rami Salma"]
-  expect book.lines_at(each(9, 16)) == ["Layla Omar", "Rami Salma"]
-  expect book.lines_at(17) == ["Rami Salma Layla Omar"]
+  expect sketch(book, each(2, 8)) == "line Layla, Omar, Rami, Salma"
+  expect sketch(book, each(9, 16)) == "line Layla, Omar; line Rami, Salma"
+  expect sketch(book, 17) == "line Rami, Salma, Layla, Omar"
   expect book.places_at(24).map(place => place.left else "-")
     == ["Omar", "Rami", "Salma", "Layla", "-"]
 }
 
-expect sample().formation_at(0) fails CountError.outside_piece(0, 24)
-expect sample().places_at(25) fails CountError.outside_piece(25, 24)
+expect circle_piece().formation_at(0) fails CountError.outside_piece(0, 24)
+expect circle_piece().places_at(25) fails CountError.outside_piece(25, 24)
 expect Book.new([]).formation_at(1) fails CountError.outside_piece(1, 0)
 expect Book.new([]).first_break() is none
 
 test "there's no formation from a broken step on" {
-  var book = sample()
-  finale =
-    eight_counts("Finale", [(7, :exit("Nour")), (5, :solo("Omar")), (3, :join("Omar", "Rami"))])
+  var book = circle_piece()
+  finale = phrase("Finale", 8, [(7, :exit("Nour")), (5, :solo("Omar")), (3, :join("Omar", "Rami"))])
   first = book.add_phrase(finale) else panic("a circle has no free ends")
   expect "{first}"
     == "count 27 (Finale, 3): Rami joins behind Omar, but Omar's left hand is holding Rami"
   expect first.step.timing.phrase == 3 and first.step.index == 2
   expect book.breaks().map(broken => broken.step.timing.count) == [27, 31]
-  expect book.lines_at(26) == ["Rami Salma Layla Omar"]
+  expect sketch(book, 26) == "circle Rami, Salma, Layla, Omar"
   expect book.formation_at(each(27, 32)) fails :broken(_)
 }
 
-// The count on which a step breaks, and why.
-fn verdict(first: Break?) -> Text {
-  broken = first else return "works"
-  "{broken.step.timing.count}: {broken.obstacle}"
-}
-
 test "an edit to one phrase rechecks the later ones" {
-  var book = sample()
-  parting = book.phrases()[1]
+  var book = circle_piece()
+  halves = book.phrases()[1]
   expect verdict(book.remove_phrase(1)) == "9: Salma and Layla are the ends of the same line"
-  expect verdict(book.insert_phrase(1, parting)) == "works"
+  expect verdict(book.insert_phrase(1, halves)) == "works"
   expect verdict(book.move_phrase(0, 2)) == "1: Rami is offstage"
   expect verdict(book.move_phrase(2, 0)) == "works"
 
   // The join still works after a different split, but Rami no longer leads the line.
-  uneven = eight_counts("Parting", [(1, :split("Omar"))])
+  uneven = phrase("Halves", 8, [(1, :split("Omar"))])
   expect verdict(book.replace_phrase(1, uneven)) == "21: Rami's right hand is holding Omar"
 }
 
 test "an absence breaks only the steps that need that dancer" {
-  var book = sample()
+  var book = circle_piece()
   expect verdict(book.mark_absent("Omar")) == "works"
-  expect book.lines_at(2) == ["Layla Rami Salma"]
+  expect sketch(book, 2) == "line Layla, Rami, Salma"
   expect verdict(book.mark_absent("Salma")) == "17: Salma is absent"
   expect verdict(book.mark_absent("Layla")) == "9: Rami has nobody ahead to let go of"
 
   for dancer in book.absent() { _ = book.mark_present(dancer) }
-  expect book == sample()
+  expect book == circle_piece()
 }
 
 test "the others keep their order through every kind of move, with several dancers absent" {
   line: List<Dancer> = ["A", "B", "C", "D", "E", "F", "G", "H"]
   var book = Book.new(line)
-  _ = book.add_phrase(eight_counts("All", [
+  _ = book.add_phrase(phrase("All", 8, [
     (1, :enter(line)),
     (2, :split("E")),
     (3, :join("H", "A")),
@@ -91,37 +66,44 @@ test "the others keep their order through every kind of move, with several dance
     (7, :exit("A")),
   ]))
   for dancer in ["G", "B", "F"] { expect verdict(book.mark_absent(dancer)) == "works" }
-  expect List.filled_by(7, at => book.lines_at(at + 1).join(", "))
-    == ["A C D E H", "A C D, E H", "E H A C D", "E H A C D", "E H C D, A", "C D E H, A", "C D E H"]
+  expect List.filled_by(7, at => sketch(book, at + 1)) == [
+    "line A, C, D, E, H",
+    "line A, C, D; line E, H",
+    "line E, H, A, C, D",
+    "circle E, H, A, C, D",
+    "circle E, H, C, D; solo A",
+    "line C, D, E, H; solo A",
+    "line C, D, E, H",
+  ]
 }
 
 test "an understudy can take over an absent dancer's part" {
-  var book = sample()
+  var book = circle_piece()
   expect verdict(book.mark_absent("Rami")) == "9: Rami is absent"
   expect verdict(book.swap_parts("Rami", "Nour")) == "works"
-  expect book.lines_at(24) == ["Nour Salma Layla Omar"]
+  expect sketch(book, 24) == "circle Nour, Salma, Layla, Omar"
   expect verdict(book.swap_parts("Rami", "Nour")) == "9: Rami is absent"
   expect book.swap_parts("Rami", "Noor") fails :not_in_cast("Noor")
   expect book.swap_parts("Ramy", "Nour") fails :not_in_cast("Ramy")
 }
 
 test "a step that names someone outside the cast breaks until they join it" {
-  var book = sample()
+  var book = circle_piece()
   expect verdict(book.remove_dancer("Omar")) == "2: Omar isn't in the cast"
   expect verdict(book.add_dancer("Omar")) == "works"
 }
 
 test "the others stay in order when an absent dancer is removed from the cast" {
-  var book = sample()
+  var book = circle_piece()
   expect verdict(book.mark_absent("Omar")) == "works"
   expect verdict(book.remove_dancer("Omar")) == "works"
-  expect book.lines_at(2) == ["Layla Rami Salma"]
-  expect book.lines_at(24) == ["Rami Salma Layla"]
+  expect sketch(book, 2) == "line Layla, Rami, Salma"
+  expect sketch(book, 24) == "circle Rami, Salma, Layla"
 }
 
 test "an absent dancer isn't removed while a step breaks, whether or not it needs them" {
-  var book = sample()
-  _ = book.add_phrase(eight_counts("Guest", [(1, :enter(["Nour"]))]))
+  var book = circle_piece()
+  _ = book.add_phrase(phrase("Guest", 8, [(1, :enter(["Nour"]))]))
   expect verdict(book.mark_absent("Nour")) == "25: nobody is there to enter"
   expect book.remove_dancer("Nour") fails :broken(first)
     and verdict(first) == "25: nobody is there to enter"
@@ -132,7 +114,7 @@ test "an absent dancer isn't removed while a step breaks, whether or not it need
 }
 
 test "one dancer's return or removal leaves the others absent" {
-  var book = sample()
+  var book = circle_piece()
   for dancer in ["Salma", "Omar", "Nour"] { _ = book.mark_absent(dancer) }
   _ = book.mark_present("Salma")
   expect book.absent() == ["Omar", "Nour"]
@@ -143,16 +125,16 @@ test "one dancer's return or removal leaves the others absent" {
 }
 
 test "a return or a new dancer reports the step that still breaks" {
-  var book = sample()
+  var book = circle_piece()
   for dancer in ["Rami", "Salma"] { _ = book.mark_absent(dancer) }
   expect verdict(book.mark_present("Rami")) == "17: Salma is absent"
   expect verdict(book.add_dancer("Huda")) == "17: Salma is absent"
 }
 
 test "a dancer's return can break a step that was written without them" {
-  var book = sample()
+  var book = circle_piece()
   _ = book.mark_absent("Nour")
-  guests = eight_counts("Guests", [
+  guests = phrase("Guests", 8, [
     (1, :exit("Rami")),
     (2, :enter(["Nour", "Omar", "Rami"])),
     (3, :circle("Omar")),
@@ -162,7 +144,7 @@ test "a dancer's return can break a step that was written without them" {
 }
 
 test "a cue sheet says when a dancer's place changes, and whom they then hold" {
-  expect "{sample().cue_sheet("Layla")}".lines() == [
+  expect "{circle_piece().cue_sheet("Layla")}".lines() == [
     "Cues for Layla",
     "  count 2 (Entrance, 2): Layla, Omar, Rami, Salma enter",
     "    leading the line, left hand to Omar",
@@ -171,13 +153,13 @@ test "a cue sheet says when a dancer's place changes, and whom they then hold" {
     "  count 21 (Return, 5): Rami closes the circle",
     "    number 3 in Rami's circle, right hand to Salma, left hand to Omar",
   ]
-  expect "{sample().cue_sheet("Nour")}" == "Cues for Nour\n  offstage throughout"
-  expect sample().cue_sheet("Noor") fails CastError.not_in_cast("Noor")
+  expect "{circle_piece().cue_sheet("Nour")}" == "Cues for Nour\n  offstage throughout"
+  expect circle_piece().cue_sheet("Noor") fails CastError.not_in_cast("Noor")
 }
 
 test "steps on the same count make one cue" {
-  var book = sample()
-  _ = book.add_phrase(eight_counts("Guest", [
+  var book = circle_piece()
+  _ = book.add_phrase(phrase("Guest", 8, [
     (1, :enter(["Nour"])),
     (1, :split("Rami")),
     (1, :join("Omar", "Nour")),
@@ -188,16 +170,16 @@ test "steps on the same count make one cue" {
 }
 
 test "moves that undo each other on one count are still cued" {
-  var book = sample()
-  _ = book.add_phrase(eight_counts("Breath", [(1, :split("Rami")), (1, :circle("Rami"))]))
+  var book = circle_piece()
+  _ = book.add_phrase(phrase("Breath", 8, [(1, :split("Rami")), (1, :circle("Rami"))]))
   cues = book.cue_sheet("Layla").cues
   expect cues.size == 4 and cues[3].place == cues[2].place
   expect cues[3].actions == [:split("Rami"), :circle("Rami")]
 }
 
 test "a sheet gives no cue for a count that only half works" {
-  var book = sample()
-  _ = book.add_phrase(eight_counts("Guest", [(1, :enter(["Nour"])), (1, :circle("Nour"))]))
+  var book = circle_piece()
+  _ = book.add_phrase(phrase("Guest", 8, [(1, :enter(["Nour"])), (1, :circle("Nour"))]))
   expect "{book.cue_sheet("Nour")}".lines() == [
     "Cues for Nour",
     "  STOP at count 25 (Guest, 1): Nour closes the circle, but Nour is dancing alone",
@@ -206,13 +188,13 @@ test "a sheet gives no cue for a count that only half works" {
 
 test "a name that's only direction marks and spaces is blank" {
   name: Dancer = each("\u{200f}", "\u{61c}", " \u{200e} ", "\u{2067}\u{2069}")
-  var book = sample()
+  var book = circle_piece()
   expect book.add_dancer(name) fails :blank_name
   expect Book.new(["Layla", name]) fails :blank_name
 }
 
 test "a name with a direction mark is another dancer's" {
-  var book = sample()
+  var book = circle_piece()
   expect book.add_dancer("Omar\u{200f}") is none
-  expect book.dancers() == sample().dancers() + ["Omar\u{200f}"]
+  expect book.dancers() == circle_piece().dancers() + ["Omar\u{200f}"]
 }

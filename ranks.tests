@@ -1,21 +1,20 @@
-// In these tests each dancer's name is one letter.
-fn names(letters: Str) -> List<Dancer> { letters.char_list().map(letter => "{letter}") }
+import /tests/helpers { lettered }
 
 // How a move is danced on a stage with a group for each word. A circle is in parentheses.
 fn danced(groups: Str, move: Move, absent: Str) -> Move? {
-  var stage = Stage.new(Cast.new(names("ABCDEF")))
+  var stage = Stage.new(Cast.new(lettered("ABCDEF")))
   for word in groups.words() {
-    dancers = names(word.trim_prefix("(").trim_suffix(")"))
+    dancers = lettered(word.trim_prefix("(").trim_suffix(")"))
     stage.perform(:enter(dancers))
     if word.starts_with("(") { stage.perform(:circle(dancers[0])) }
   }
 
-  danced_move(stage, Set.of(names(absent)), move)
+  danced_move(stage, Set.of(lettered(absent)), move)
 }
 
 test "an entrance brings on those who are present" {
-  expect danced("", :enter(names("DBCA")), absent: "B") == :enter(names("DCA"))
-  expect danced("", :enter(names("AB")), absent: "AB") is none
+  expect danced("", :enter(lettered("DBCA")), absent: "B") == :enter(lettered("DCA"))
+  expect danced("", :enter(lettered("AB")), absent: "AB") is none
 }
 
 test "an exit passes to the group's first present dancer, if it names an absent one" {

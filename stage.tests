@@ -1,13 +1,12 @@
-// In these tests each dancer's name is one letter.
-fn names(letters: Str) -> List<Dancer> { letters.char_list().map(letter => "{letter}") }
+import /tests/helpers { lettered }
 
 // A stage with a cast of A to F, on which each word has entered as a line.
 fn staged(lines: Str, absent: Str = "") -> Stage {
-  var cast = Cast.new(names("ABCDEF"))
-  for dancer in names(absent) { cast.mark_absent(dancer) }
+  var cast = Cast.new(lettered("ABCDEF"))
+  for dancer in lettered(absent) { cast.mark_absent(dancer) }
 
   var stage = Stage.new(cast)
-  for line in lines.words() { stage.enter(names(line)) }
+  for line in lines.words() { stage.enter(lettered(line)) }
   stage
 }
 
@@ -53,7 +52,7 @@ test "an exit takes the dancer's whole group off" {
   var stage = staged("ABC DE", absent: "F")
   stage.exit("B")
   expect stage.sketch() == "DE"
-  expect stage.formation().offstage == names("ABCF")
+  expect stage.formation().offstage == lettered("ABCF")
   expect stage.exit("A") fails :offstage("A")
   expect stage.exit("F") fails :absent("F")
   expect stage.exit("Z") fails :not_in_cast("Z")

@@ -3,7 +3,8 @@
 import /cast { CastError, Dancer }
 import /dabke { Book }
 import /group { Place, Spot }
-import /piece { Phrase, Step }
+import /piece { Phrase }
+import ./helpers { phrase }
 
 const layla: Dancer = "ليلى"
 const omar: Dancer = "عمر"
@@ -21,19 +22,18 @@ fn spelled(line: Str) -> Text {
     .replace("OPENING", opening_name)
 }
 
-fn opening() -> Phrase {
-  steps: List<Step> = [
-    Step { count: 1, action: :enter([layla, omar]) },
-    Step { count: 2, action: :enter([nour]) },
-    Step { count: 5, action: :join(omar, nour) },
-    Step { count: 5, action: :circle(layla) },
-  ]
-  Phrase { name: opening_name, length: 8, steps }
+fn arabic_opening() -> Phrase {
+  phrase(opening_name, 8, [
+    (1, :enter([layla, omar])),
+    (2, :enter([nour])),
+    (5, :join(omar, nour)),
+    (5, :circle(layla)),
+  ])
 }
 
-fn sample() -> Book {
+fn arabic_piece() -> Book {
   var book = Book.new([layla, omar, nour])
-  expect book.add_phrase(opening()) is none
+  expect book.add_phrase(arabic_opening()) is none
   book
 }
 
@@ -44,12 +44,13 @@ test "each Arabic name on a sheet is set apart from the text around it" {
     "  count 5 (⟨OPENING⟩, 5): ⟨NOUR⟩ joins behind ⟨OMAR⟩; ⟨LAYLA⟩ closes the circle",
     "    number 2 in ⟨LAYLA⟩'s circle, right hand to ⟨LAYLA⟩, left hand to ⟨NOUR⟩",
   ].join("\n")
-  expect "{sample().cue_sheet(omar)}" == spelled("Cues for ⟨OMAR⟩\n{cues}")
-  expect "{sample().phrase_cue_sheet(omar, 0)}" == spelled("Cues for ⟨OMAR⟩ in ⟨OPENING⟩\n{cues}")
+  expect "{arabic_piece().cue_sheet(omar)}" == spelled("Cues for ⟨OMAR⟩\n{cues}")
+  expect "{arabic_piece().phrase_cue_sheet(omar, 0)}"
+    == spelled("Cues for ⟨OMAR⟩ in ⟨OPENING⟩\n{cues}")
 }
 
 test "Arabic names are set apart in a refusal, a break and the changes" {
-  var book = sample()
+  var book = arabic_piece()
   expect book.add_dancer(omar) fails :already_in_cast(name) and name == omar
   expect "{CastError.already_in_cast(omar)}" == spelled("⟨OMAR⟩ is already in the cast")
 
@@ -66,8 +67,8 @@ test "Arabic names are set apart in a refusal, a break and the changes" {
 }
 
 test "names in the data stay as they're spelled" {
-  book = sample()
-  expect book.dancers() == [layla, omar, nour] and book.phrases() == [opening()]
+  book = arabic_piece()
+  expect book.dancers() == [layla, omar, nour] and book.phrases() == [arabic_opening()]
 
   (whole, slip) = (book.cue_sheet(omar), book.phrase_cue_sheet(omar, 0))
   expect whole.dancer == omar and slip.dancer == omar and slip.phrase_name == opening_name

@@ -2,40 +2,9 @@
 
 import /cast { Dancer }
 import /dabke { Book }
-import /piece { Phrase, Step }
-import /rehearsal { Break }
-import /stage { Move }
-
-const troupe: List<Dancer> = ["Layla", "Omar", "Rami", "Salma", "Nour"]
-
-// A phrase with one move on each count.
-fn opening(moves: [Move]) -> Phrase {
-  steps = List.filled_by(moves.size, at => Step { count: at + 1, action: moves[at] })
-  Phrase { name: "Opening", length: 8, steps }
-}
-
-fn without(absent: [Dancer]) -> Book {
-  var book = Book.new(troupe)
-  expect book.set_close_ranks(true) is none
-  expect book.add_phrase(opening([
-    :enter(troupe),
-    :split("Rami"),
-    :join("Nour", "Layla"),
-    :circle("Rami"),
-    :split("Omar"),
-    :solo("Salma"),
-    :join("Layla", "Salma"),
-    :exit("Omar"),
-  ])) is none
-  for dancer in absent { expect book.mark_absent(dancer) is none }
-  book
-}
-
-fn Book.sketch(self, count: Int) -> Text {
-  @formation_at(count).groups
-    .map(group => "{group.shape.name} {group.dancers.join(", ")}")
-    .join("; ")
-}
+import /piece { Step }
+import ./helpers { sketch }
+import ./samples { medley_without, opening, patched_medley, troupe }
 
 // A line for each move on a dancer's sheet.
 fn Book.cued(self, dancer: Dancer) -> List<Text> {
@@ -50,27 +19,23 @@ fn Book.tonight(self) -> List<Text> {
   })
 }
 
-fn verdict(first: Break?) -> Text {
-  if first is some(broken) { "{broken}" } else { "works" }
-}
-
 test "close ranks starts off, and switching it changes no phrase" {
   expect not Book.new(troupe).ranks_closed()
 
-  var book = without(["Rami"])
+  var book = medley_without(["Rami"])
   expect book.ranks_closed()
-  expect verdict(book.set_close_ranks(false))
-    == "count 2 (Opening, 2): Rami splits off and leads, but Rami is absent"
-  expect not book.ranks_closed() and book.phrases() == without([]).phrases()
+  expect book.set_close_ranks(false) is some(first)
+    and "{first}" == "count 2 (Opening, 2): Rami splits off and leads, but Rami is absent"
+  expect not book.ranks_closed() and book.phrases() == medley_without([]).phrases()
   expect book.changes().is_empty()
   expect book.set_close_ranks(true) is none
-  expect book == without(["Rami"])
+  expect book == medley_without(["Rami"])
 }
 
 test "with everyone there, the piece is danced as written" {
-  book = without([])
+  book = medley_without([])
   expect book.changes().is_empty()
-  expect List.filled_by(8, at => book.sketch(at + 1)) == [
+  expect List.filled_by(8, at => sketch(book, at + 1)) == [
     "line Layla, Omar, Rami, Salma, Nour",
     "line Layla, Omar; line Rami, Salma, Nour",
     "line Rami, Salma, Nour, Layla, Omar",
@@ -83,8 +48,8 @@ test "with everyone there, the piece is danced as written" {
 }
 
 test "an absent soloist's solo and return are left out" {
-  book = without(["Salma"])
-  expect book.sketch(each(5, 6, 7)) == "line Omar, Rami, Nour, Layla"
+  book = medley_without(["Salma"])
+  expect sketch(book, each(5, 6, 7)) == "line Omar, Rami, Nour, Layla"
   expect book.cue_sheets().all(sheet => sheet.cues.all(cue => cue.timing.count is not 6 | 7))
   expect book.cued("Layla")[0] == "1: Layla, Omar, Rami, Nour enter"
   expect "{book.cue_sheet("Salma")}" == "Cues for Salma\n  offstage throughout"
@@ -96,7 +61,7 @@ test "an absent soloist's solo and return are left out" {
 }
 
 test "a neighbor takes over an absent leader's steps, until an understudy does" {
-  var book = without(["Rami"])
+  var book = medley_without(["Rami"])
   expect book.tonight() == [
     "1: Layla, Omar, Salma, Nour enter",
     "2: Salma splits off and leads",
@@ -110,12 +75,12 @@ test "a neighbor takes over an absent leader's steps, until an understudy does" 
   expect book.add_dancer("Dima") is none
   expect book.swap_parts("Dima", "Rami") is none
   expect book.changes().is_empty()
-  expect book.sketch(4) == "circle Dima, Salma, Nour, Layla, Omar"
+  expect sketch(book, 4) == "circle Dima, Salma, Nour, Layla, Omar"
 }
 
 test "a split and a join are left out when one whole side is absent" {
-  book = without(["Layla", "Omar"])
-  expect book.sketch(7) == "line Rami, Nour, Salma"
+  book = medley_without(["Layla", "Omar"])
+  expect sketch(book, 7) == "line Rami, Nour, Salma"
   expect book.tonight() == [
     "1: Rami, Salma, Nour enter",
     "2: left out",
@@ -135,15 +100,15 @@ test "a split and a join are left out when one whole side is absent" {
 }
 
 test "a split passes round a circle, past another absent dancer" {
-  book = without(["Rami", "Omar"])
-  expect book.sketch(2) == "solo Layla; line Salma, Nour"
+  book = medley_without(["Rami", "Omar"])
+  expect sketch(book, 2) == "solo Layla; line Salma, Nour"
   expect book.cued("Nour").has("5: Salma splits off and leads")
   expect book.cued("Nour").last() == "8: Nour's group exits"
 }
 
 test "one dancer can dance the piece, and so can none" {
-  var book = without(["Layla", "Omar", "Rami", "Salma"])
-  expect book.sketch(each(1..8)) == "solo Nour"
+  var book = medley_without(["Layla", "Omar", "Rami", "Salma"])
+  expect sketch(book, each(1..8)) == "solo Nour"
   expect book.cued("Nour") == ["1: Nour enters", "8: Nour's group exits"]
   expect book.tonight()[1..7] == List.filled_by(6, at => "{at + 2}: left out")
 
@@ -152,22 +117,13 @@ test "one dancer can dance the piece, and so can none" {
   expect book.tonight() == List.filled_by(8, at => "{at + 1}: left out")
 }
 
-// Nour is absent, and the join on 3 is rewritten so that it only works without her.
-fn patched_by_hand() -> (Book, Break) {
-  var book = without(["Nour"])
-  var phrase = copy book.phrases()[0]
-  phrase.steps[2].action = :join("Salma", "Layla")
-  first = book.replace_phrase(0, phrase) else panic("the full cast can't make that join")
-  (book, first)
-}
-
 test "a step breaks if it would with everyone there" {
-  (closed, first) = patched_by_hand()
+  (closed, first) = patched_medley()
   expect "{first}"
     == "count 3 (Opening, 3): Layla joins behind Salma, but Salma's left hand is holding Nour"
   expect closed.tonight() == ["1: Layla, Omar, Rami, Salma enter"]
   expect closed.breaks().first() == first
-  expect closed.sketch(2) == "line Layla, Omar; line Rami, Salma"
+  expect sketch(closed, 2) == "line Layla, Omar; line Rami, Salma"
   expect closed.formation_at(each(3..9)) fails :broken(reported) and reported == first
   expect "{closed.cue_sheet("Layla")}".lines() == [
     "Cues for Layla",
@@ -182,7 +138,7 @@ test "a step breaks if it would with everyone there" {
 }
 
 test "a STOP line quotes the step as written, and nothing on its count is cued or listed" {
-  var book = without(["Layla"])
+  var book = medley_without(["Layla"])
   var phrase = copy book.phrases()[0]
   phrase.steps.push(Step { count: 1, action: :enter(["Layla"]) })
   _ = book.replace_phrase(0, phrase)
@@ -194,7 +150,7 @@ test "a STOP line quotes the step as written, and nothing on its count is cued o
 }
 
 test "changes are in dance order, and each points to where its step is written" {
-  var book = without(["Omar"])
+  var book = medley_without(["Omar"])
   var encore = opening([:enter(["Omar", "Nour"]), :circle("Omar"), :exit("Omar")])
   encore.steps.reverse()
   expect book.add_phrase(encore) is none
@@ -205,14 +161,14 @@ test "changes are in dance order, and each points to where its step is written" 
 }
 
 test "removing an absent soloist deletes their steps, and keeps the counts" {
-  var book = without(["Salma"])
+  var book = medley_without(["Salma"])
   expect book.remove_dancer("Salma") is none
   expect book.length() == 8 and book.changes().is_empty()
   expect book.phrases()[0].steps.map(step => step.count) == [1, 2, 3, 4, 5, 8]
 }
 
 test "a removal passes on that dancer's steps, and another absent dancer keeps their part" {
-  before = without(["Rami", "Omar"])
+  before = medley_without(["Rami", "Omar"])
   var book = copy before
   expect book.remove_dancer("Rami") is none
   expect book.phrases() == [
@@ -227,15 +183,15 @@ test "a removal passes on that dancer's steps, and another absent dancer keeps t
       :exit("Omar"),
     ]),
   ]
-  for count in 1..=8 { expect book.sketch(count) == before.sketch(count) }
+  for count in 1..=8 { expect sketch(book, count) == sketch(before, count) }
   expect book.cue_sheets() == before.cue_sheets().filter(sheet => sheet.dancer != "Rami")
 
   expect book.mark_present("Omar") is none
-  expect book.sketch(5) == "line Omar, Salma, Nour, Layla"
+  expect sketch(book, 5) == "line Omar, Salma, Nour, Layla"
 }
 
 test "a removal keeps the steps in their listed order, and a phrase that it empties" {
-  var book = without(["Omar"])
+  var book = medley_without(["Omar"])
   var encore = opening([:enter(["Omar", "Nour"]), :circle("Omar"), :exit("Omar")])
   encore.steps.reverse()
   expect book.add_phrase(encore) is none
@@ -248,7 +204,7 @@ test "a removal keeps the steps in their listed order, and a phrase that it empt
 }
 
 test "removing an absent dancer is refused while a step breaks" {
-  (before, first) = patched_by_hand()
+  (before, first) = patched_medley()
   var book = copy before
   expect book.remove_dancer("Nour") fails :broken(reported) and reported == first
   expect book.remove_dancer("Noor") fails :not_in_cast("Noor")
@@ -256,9 +212,10 @@ test "removing an absent dancer is refused while a step breaks" {
 }
 
 test "removing a present dancer changes no phrase, even while a step breaks" {
-  (before, _) = patched_by_hand()
+  (before, _) = patched_medley()
   var book = copy before
-  expect verdict(book.remove_dancer("Omar"))
-    == "count 1 (Opening, 1): Layla, Omar, Rami, Salma, Nour enter, but Omar isn't in the cast"
+  expect book.remove_dancer("Omar") is some(first)
+    and "{first}"
+      == "count 1 (Opening, 1): Layla, Omar, Rami, Salma, Nour enter, but Omar isn't in the cast"
   expect book.phrases() == before.phrases()
 }

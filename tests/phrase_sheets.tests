@@ -2,30 +2,14 @@
 
 import /cast { CastError, Dancer }
 import /dabke { Book }
-import /piece { Phrase, PieceError, Step }
-import /stage { Move }
-
-fn phrase(name: Str, length: Int, steps: [(Int, Move)]) -> Phrase {
-  Phrase { name, length, steps: steps.map(((count, action)) => Step { count, action }) }
-}
-
-pub fn sample() -> Book {
-  var book = Book.new(["Layla", "Omar", "Rami", "Salma", "Nour"])
-  for written in [
-    phrase("Opening", 8, [(1, :enter(["Layla", "Omar", "Rami", "Salma"]))]),
-    phrase("Parting", 8, [(1, :split("Rami")), (5, :enter(["Nour"])), (8, :join("Salma", "Nour"))]),
-    phrase("Finale", 4, [(1, :join("Omar", "Rami")), (4, :exit("Layla"))]),
-  ] {
-    expect book.add_phrase(written) is none
-  }
-
-  book
-}
+import /piece { Phrase, PieceError }
+import ./helpers { phrase }
+import ./samples { line_piece }
 
 fn Book.slip(self, dancer: Dancer, at: Size) -> Text { "{@phrase_cue_sheet(dancer, at)}" }
 
 test "a phrase's sheet has just its own cues, even if another phrase shares its name" {
-  var book = sample()
+  var book = line_piece()
   _ = book.replace_phrase(2, Phrase { ..book.phrases()[2], name: each("Finale", "Parting") })
   expect book.slip("Salma", 1).lines() == [
     "Cues for Salma in Parting",
@@ -38,8 +22,8 @@ test "a phrase's sheet has just its own cues, even if another phrase shares its 
 }
 
 test "a dancer sits out the phrases before their entrance" {
-  expect sample().slip("Nour", 0) == "Cues for Nour in Opening\n  offstage throughout"
-  expect sample().slip("Nour", 1).lines() == [
+  expect line_piece().slip("Nour", 0) == "Cues for Nour in Opening\n  offstage throughout"
+  expect line_piece().slip("Nour", 1).lines() == [
     "Cues for Nour in Parting",
     "  count 13 (Parting, 5): Nour enters",
     "    solo",
@@ -50,8 +34,8 @@ test "a dancer sits out the phrases before their entrance" {
 
 test "a dancer who is on stage is told where they start, with a cue or without" {
   start = "  start: leading the line, left hand to Omar"
-  expect sample().slip("Layla", 1) == "Cues for Layla in Parting\n{start}"
-  expect sample().slip("Layla", 2).lines() == [
+  expect line_piece().slip("Layla", 1) == "Cues for Layla in Parting\n{start}"
+  expect line_piece().slip("Layla", 2).lines() == [
     "Cues for Layla in Finale",
     start,
     "  count 20 (Finale, 4): Layla's group exits",
@@ -60,12 +44,12 @@ test "a dancer who is on stage is told where they start, with a cue or without" 
 }
 
 test "nobody has a start in the first phrase" {
-  book = sample()
+  book = line_piece()
   for dancer in book.dancers() { expect not book.slip(dancer, 0).contains("start") }
 }
 
 test "a break on a phrase's first count leaves its start, but not the next phrase's" {
-  var book = sample()
+  var book = line_piece()
   _ = book.mark_absent("Rami")
   stop = "  STOP at count 9 (Parting, 1): Rami splits off and leads, but Rami is absent"
   expect book.slip("Salma", 1).lines()
@@ -84,7 +68,7 @@ test "a break on a phrase's first count leaves its start, but not the next phras
 }
 
 test "an exit on a phrase's first count is cued, and the next phrase is sat out" {
-  var book = sample()
+  var book = line_piece()
   expect book.replace_phrase(2, phrase("Off", 1, [(1, :exit("Layla"))])) is none
   expect book.add_phrase(phrase("Drums", 4, [])) is none
   expect book.slip("Omar", 2).lines() == [
@@ -97,7 +81,7 @@ test "an exit on a phrase's first count is cued, and the next phrase is sat out"
 }
 
 test "with ranks closed, a phrase's sheet gives the steps as they're danced" {
-  var book = sample()
+  var book = line_piece()
   _ = book.mark_absent("Rami")
   expect book.set_close_ranks(true) is none
   expect book.slip("Salma", 1).lines() == [
@@ -114,7 +98,7 @@ test "with ranks closed, a phrase's sheet gives the steps as they're danced" {
 }
 
 test "the first break stops the sheets of its own phrase and the later ones" {
-  var book = sample()
+  var book = line_piece()
   _ = book.mark_absent("Salma")
   stop = "  STOP at count 16 (Parting, 8): Nour joins behind Salma, but Salma is absent"
   expect book.slip("Rami", 0).lines() == [
@@ -135,8 +119,8 @@ test "the first break stops the sheets of its own phrase and the later ones" {
 }
 
 test "an unknown dancer is reported before an index that isn't there" {
-  expect sample().phrase_cue_sheet("Omar", 3) fails PieceError.no_such_phrase(3)
-  expect sample().phrase_cue_sheet("Dima", each(0, 3)) fails CastError.not_in_cast("Dima")
+  expect line_piece().phrase_cue_sheet("Omar", 3) fails PieceError.no_such_phrase(3)
+  expect line_piece().phrase_cue_sheet("Dima", each(0, 3)) fails CastError.not_in_cast("Dima")
   expect Book.new(["Omar"]).phrase_cue_sheet("Omar", 0) fails PieceError.no_such_phrase(0)
 }
 

@@ -1,10 +1,10 @@
 // Taking dancers out of one short piece, starting with close ranks off.
 
 import /cast { CastError }
-import ./phrase_sheets { sample }
+import ./samples { line_piece }
 
 test "an absent dancer isn't removed until their steps can be passed on" {
-  var book = sample()
+  var book = line_piece()
   _ = book.mark_absent("Rami")
   before = copy book
   expect book.remove_dancer("Rami") fails :broken(first)
@@ -19,7 +19,7 @@ test "an absent dancer isn't removed until their steps can be passed on" {
 }
 
 test "a dancer can be removed once an understudy has their part, or at any time if they're present" {
-  var book = sample()
+  var book = line_piece()
   _ = book.mark_absent("Rami")
   _ = book.add_dancer("Dima")
   _ = book.swap_parts("Rami", "Dima")
