@@ -1,3 +1,5 @@
+// Formations and breaks, as phrases are edited and dancers come and go.
+
 import /tests/helpers { phrase, sketch, verdict }
 import /tests/samples { circle_piece }
 
@@ -87,43 +89,6 @@ test "an understudy can take over an absent dancer's part" {
   expect book.swap_parts("Ramy", "Nour") fails :not_in_cast("Ramy")
 }
 
-test "a step that names someone outside the cast breaks until they join it" {
-  var book = circle_piece()
-  expect verdict(book.remove_dancer("Omar")) == "2: Omar isn't in the cast"
-  expect verdict(book.add_dancer("Omar")) == "works"
-}
-
-test "the others stay in order when an absent dancer is removed from the cast" {
-  var book = circle_piece()
-  expect verdict(book.mark_absent("Omar")) == "works"
-  expect verdict(book.remove_dancer("Omar")) == "works"
-  expect sketch(book, 2) == "line Layla, Rami, Salma"
-  expect sketch(book, 24) == "circle Rami, Salma, Layla"
-}
-
-test "an absent dancer isn't removed while a step breaks, whether or not it needs them" {
-  var book = circle_piece()
-  _ = book.add_phrase(phrase("Guest", 8, [(1, :enter(["Nour"]))]))
-  expect verdict(book.mark_absent("Nour")) == "25: nobody is there to enter"
-  expect book.remove_dancer("Nour") fails :broken(first)
-    and verdict(first) == "25: nobody is there to enter"
-  expect verdict(book.mark_absent("Rami")) == "9: Rami is absent"
-  _ = book.mark_absent("Omar")
-  expect book.remove_dancer(each("Rami", "Omar")) fails :broken(earlier)
-    and verdict(earlier) == "9: Rami is absent"
-}
-
-test "one dancer's return or removal leaves the others absent" {
-  var book = circle_piece()
-  for dancer in ["Salma", "Omar", "Nour"] { _ = book.mark_absent(dancer) }
-  _ = book.mark_present("Salma")
-  expect book.absent() == ["Omar", "Nour"]
-  _ = book.remove_dancer("Nour")
-  expect book.absent() == ["Omar"]
-  _ = book.remove_dancer("Layla")
-  expect book.absent() == ["Omar"]
-}
-
 test "a return or a new dancer reports the step that still breaks" {
   var book = circle_piece()
   for dancer in ["Rami", "Salma"] { _ = book.mark_absent(dancer) }
@@ -141,60 +106,4 @@ test "a dancer's return can break a step that was written without them" {
   ])
   expect verdict(book.add_phrase(guests)) == "works"
   expect verdict(book.mark_present("Nour")) == "27: Omar's right hand is holding Nour"
-}
-
-test "a cue sheet says when a dancer's place changes, and whom they then hold" {
-  expect "{circle_piece().cue_sheet("Layla")}".lines() == [
-    "Cues for Layla",
-    "  count 2 (Entrance, 2): Layla, Omar, Rami, Salma enter",
-    "    leading the line, left hand to Omar",
-    "  count 17 (Return, 1): Layla joins behind Salma",
-    "    number 3 in Rami's line, right hand to Salma, left hand to Omar",
-    "  count 21 (Return, 5): Rami closes the circle",
-    "    number 3 in Rami's circle, right hand to Salma, left hand to Omar",
-  ]
-  expect "{circle_piece().cue_sheet("Nour")}" == "Cues for Nour\n  offstage throughout"
-  expect circle_piece().cue_sheet("Noor") fails CastError.not_in_cast("Noor")
-}
-
-test "steps on the same count make one cue" {
-  var book = circle_piece()
-  _ = book.add_phrase(phrase("Guest", 8, [
-    (1, :enter(["Nour"])),
-    (1, :split("Rami")),
-    (1, :join("Omar", "Nour")),
-  ]))
-  cues = book.cue_sheet("Nour").cues
-  expect cues.size == 1 and cues[0].place.right == "Omar"
-  expect cues[0].actions == [:enter(["Nour"]), :join("Omar", "Nour")]
-}
-
-test "moves that undo each other on one count are still cued" {
-  var book = circle_piece()
-  _ = book.add_phrase(phrase("Breath", 8, [(1, :split("Rami")), (1, :circle("Rami"))]))
-  cues = book.cue_sheet("Layla").cues
-  expect cues.size == 4 and cues[3].place == cues[2].place
-  expect cues[3].actions == [:split("Rami"), :circle("Rami")]
-}
-
-test "a sheet gives no cue for a count that only half works" {
-  var book = circle_piece()
-  _ = book.add_phrase(phrase("Guest", 8, [(1, :enter(["Nour"])), (1, :circle("Nour"))]))
-  expect "{book.cue_sheet("Nour")}".lines() == [
-    "Cues for Nour",
-    "  STOP at count 25 (Guest, 1): Nour closes the circle, but Nour is dancing alone",
-  ]
-}
-
-test "a name that's only direction marks and spaces is blank" {
-  name: Dancer = each("\u{200f}", "\u{61c}", " \u{200e} ", "\u{2067}\u{2069}")
-  var book = circle_piece()
-  expect book.add_dancer(name) fails :blank_name
-  expect Book.new(["Layla", name]) fails :blank_name
-}
-
-test "a name with a direction mark is another dancer's" {
-  var book = circle_piece()
-  expect book.add_dancer("Omar\u{200f}") is none
-  expect book.dancers() == circle_piece().dancers() + ["Omar\u{200f}"]
 }

@@ -159,63 +159,3 @@ test "changes are in dance order, and each points to where its step is written" 
   expect later.map(change => (change.step.timing.count, change.step.index))
     == [(9, 2), (10, 1), (11, 0)]
 }
-
-test "removing an absent soloist deletes their steps, and keeps the counts" {
-  var book = medley_without(["Salma"])
-  expect book.remove_dancer("Salma") is none
-  expect book.length() == 8 and book.changes().is_empty()
-  expect book.phrases()[0].steps.map(step => step.count) == [1, 2, 3, 4, 5, 8]
-}
-
-test "a removal passes on that dancer's steps, and another absent dancer keeps their part" {
-  before = medley_without(["Rami", "Omar"])
-  var book = copy before
-  expect book.remove_dancer("Rami") is none
-  expect book.phrases() == [
-    opening([
-      :enter(["Layla", "Omar", "Salma", "Nour"]),
-      :split("Salma"),
-      :join("Nour", "Layla"),
-      :circle("Salma"),
-      :split("Omar"),
-      :solo("Salma"),
-      :join("Layla", "Salma"),
-      :exit("Omar"),
-    ]),
-  ]
-  for count in 1..=8 { expect sketch(book, count) == sketch(before, count) }
-  expect book.cue_sheets() == before.cue_sheets().filter(sheet => sheet.dancer != "Rami")
-
-  expect book.mark_present("Omar") is none
-  expect sketch(book, 5) == "line Omar, Salma, Nour, Layla"
-}
-
-test "a removal keeps the steps in their listed order, and a phrase that it empties" {
-  var book = medley_without(["Omar"])
-  var encore = opening([:enter(["Omar", "Nour"]), :circle("Omar"), :exit("Omar")])
-  encore.steps.reverse()
-  expect book.add_phrase(encore) is none
-  expect book.add_phrase(opening([:enter(["Omar"])])) is none
-
-  expect book.remove_dancer("Omar") is none
-  expect book.phrases()[1].steps
-    == [Step { count: 3, action: :exit("Nour") }, Step { count: 1, action: :enter(["Nour"]) }]
-  expect book.phrases()[2] == opening([])
-}
-
-test "removing an absent dancer is refused while a step breaks" {
-  (before, first) = patched_medley()
-  var book = copy before
-  expect book.remove_dancer("Nour") fails :broken(reported) and reported == first
-  expect book.remove_dancer("Noor") fails :not_in_cast("Noor")
-  expect book == before
-}
-
-test "removing a present dancer changes no phrase, even while a step breaks" {
-  (before, _) = patched_medley()
-  var book = copy before
-  expect book.remove_dancer("Omar") is some(first)
-    and "{first}"
-      == "count 1 (Opening, 1): Layla, Omar, Rami, Salma, Nour enter, but Omar isn't in the cast"
-  expect book.phrases() == before.phrases()
-}

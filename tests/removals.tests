@@ -1,7 +1,55 @@
-// Taking dancers out of one short piece, starting with close ranks off.
+// Taking dancers out of the cast, present or absent, with close ranks off and on.
 
 import /cast { CastError }
-import ./samples { line_piece }
+import /piece { Step }
+import ./helpers { phrase, sketch, verdict }
+import ./samples { circle_piece, line_piece, medley_without, opening, patched_medley }
+
+test "a step that names someone outside the cast breaks until they join it" {
+  var book = circle_piece()
+  expect verdict(book.remove_dancer("Omar")) == "2: Omar isn't in the cast"
+  expect verdict(book.add_dancer("Omar")) == "works"
+}
+
+test "removing a present dancer changes no phrase, even while a step breaks" {
+  (before, _) = patched_medley()
+  var book = copy before
+  expect book.remove_dancer("Omar") is some(first)
+    and "{first}"
+      == "count 1 (Opening, 1): Layla, Omar, Rami, Salma, Nour enter, but Omar isn't in the cast"
+  expect book.phrases() == before.phrases()
+}
+
+test "the others stay in order when an absent dancer is removed from the cast" {
+  var book = circle_piece()
+  expect verdict(book.mark_absent("Omar")) == "works"
+  expect verdict(book.remove_dancer("Omar")) == "works"
+  expect sketch(book, 2) == "line Layla, Rami, Salma"
+  expect sketch(book, 24) == "circle Rami, Salma, Layla"
+}
+
+test "one dancer's return or removal leaves the others absent" {
+  var book = circle_piece()
+  for dancer in ["Salma", "Omar", "Nour"] { _ = book.mark_absent(dancer) }
+  _ = book.mark_present("Salma")
+  expect book.absent() == ["Omar", "Nour"]
+  _ = book.remove_dancer("Nour")
+  expect book.absent() == ["Omar"]
+  _ = book.remove_dancer("Layla")
+  expect book.absent() == ["Omar"]
+}
+
+test "an absent dancer isn't removed while a step breaks, whether or not it needs them" {
+  var book = circle_piece()
+  _ = book.add_phrase(phrase("Guest", 8, [(1, :enter(["Nour"]))]))
+  expect verdict(book.mark_absent("Nour")) == "25: nobody is there to enter"
+  expect book.remove_dancer("Nour") fails :broken(first)
+    and verdict(first) == "25: nobody is there to enter"
+  expect verdict(book.mark_absent("Rami")) == "9: Rami is absent"
+  _ = book.mark_absent("Omar")
+  expect book.remove_dancer(each("Rami", "Omar")) fails :broken(earlier)
+    and verdict(earlier) == "9: Rami is absent"
+}
 
 test "an absent dancer isn't removed until their steps can be passed on" {
   var book = line_piece()
@@ -30,4 +78,55 @@ test "a dancer can be removed once an understudy has their part, or at any time 
   expect "{first}" == "count 13 (Parting, 5): Nour enters, but Nour isn't in the cast"
   expect book.remove_dancer("Omar") is not none
   expect book.dancers() == ["Layla", "Salma", "Dima"]
+}
+
+test "with ranks closed, removing an absent soloist deletes their steps, and keeps the counts" {
+  var book = medley_without(["Salma"])
+  expect book.remove_dancer("Salma") is none
+  expect book.length() == 8 and book.changes().is_empty()
+  expect book.phrases()[0].steps.map(step => step.count) == [1, 2, 3, 4, 5, 8]
+}
+
+test "with ranks closed, a removal passes on that dancer's steps, and no other absent dancer's" {
+  before = medley_without(["Rami", "Omar"])
+  var book = copy before
+  expect book.remove_dancer("Rami") is none
+  expect book.phrases() == [
+    opening([
+      :enter(["Layla", "Omar", "Salma", "Nour"]),
+      :split("Salma"),
+      :join("Nour", "Layla"),
+      :circle("Salma"),
+      :split("Omar"),
+      :solo("Salma"),
+      :join("Layla", "Salma"),
+      :exit("Omar"),
+    ]),
+  ]
+  for count in 1..=8 { expect sketch(book, count) == sketch(before, count) }
+  expect book.cue_sheets() == before.cue_sheets().filter(sheet => sheet.dancer != "Rami")
+
+  expect book.mark_present("Omar") is none
+  expect sketch(book, 5) == "line Omar, Salma, Nour, Layla"
+}
+
+test "with ranks closed, a removal keeps the steps' listed order, and a phrase that it empties" {
+  var book = medley_without(["Omar"])
+  var encore = opening([:enter(["Omar", "Nour"]), :circle("Omar"), :exit("Omar")])
+  encore.steps.reverse()
+  expect book.add_phrase(encore) is none
+  expect book.add_phrase(opening([:enter(["Omar"])])) is none
+
+  expect book.remove_dancer("Omar") is none
+  expect book.phrases()[1].steps
+    == [Step { count: 3, action: :exit("Nour") }, Step { count: 1, action: :enter(["Nour"]) }]
+  expect book.phrases()[2] == opening([])
+}
+
+test "with ranks closed, removing an absent dancer is refused while a step breaks" {
+  (before, first) = patched_medley()
+  var book = copy before
+  expect book.remove_dancer("Nour") fails :broken(reported) and reported == first
+  expect book.remove_dancer("Noor") fails :not_in_cast("Noor")
+  expect book == before
 }

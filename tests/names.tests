@@ -1,10 +1,11 @@
-// One short piece, whose dancers and phrase are named in Arabic.
+// Names in Arabic or with direction marks: how they're printed, and which are refused.
 
 import /cast { CastError, Dancer }
 import /dabke { Book }
 import /group { Place, Spot }
 import /piece { Phrase }
 import ./helpers { phrase }
+import ./samples { circle_piece }
 
 const layla: Dancer = "ليلى"
 const omar: Dancer = "عمر"
@@ -79,4 +80,17 @@ test "names in the data stay as they're spelled" {
   spot = Spot { leader: layla, number: 2 }
   expect whole.cues[1].place
     == Place { dancer: omar, role: :in_circle(spot), right: layla, left: nour }
+}
+
+test "a name that's only direction marks and spaces is blank" {
+  name: Dancer = each("\u{200f}", "\u{61c}", " \u{200e} ", "\u{2067}\u{2069}")
+  var book = circle_piece()
+  expect book.add_dancer(name) fails :blank_name
+  expect Book.new(["Layla", name]) fails :blank_name
+}
+
+test "a name with a direction mark is another dancer's" {
+  var book = circle_piece()
+  expect book.add_dancer("Omar\u{200f}") is none
+  expect book.dancers() == circle_piece().dancers() + ["Omar\u{200f}"]
 }
