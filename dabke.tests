@@ -1,7 +1,7 @@
 // Formations and breaks, as phrases are edited and dancers come and go.
 
 import /tests/helpers { phrase, sketch, verdict }
-import /tests/samples { circle_piece }
+import /tests/samples { circle_piece, line_piece }
 
 test "a formation lasts from its step until the next" {
   book = circle_piece()
@@ -42,6 +42,43 @@ test "an edit to one phrase rechecks the later ones" {
   // The join still works after a different split, but Rami no longer leads the line.
   uneven = phrase("Halves", 8, [(1, :split("Omar"))])
   expect verdict(book.replace_phrase(1, uneven)) == "21: Rami's right hand is holding Omar"
+}
+
+test "a phrase is refused for its index, then its length, and then its first stray step" {
+  var book = line_piece()
+  empty = phrase("Stray", 0, [(9, :solo("Omar"))])
+  expect book.insert_phrase(4, empty) fails :no_such_phrase(4)
+  expect book.insert_phrase(3, empty) fails :no_counts
+
+  short = phrase("Stray", 4, [(9, :solo("Omar")), (0, :solo("Rami"))])
+  expect book.insert_phrase(3, short) fails :step_outside_phrase(9, 4)
+  expect book == line_piece()
+}
+
+test "a moved phrase breaks steps in itself and in others, until it's moved back" {
+  var book = line_piece()
+  first = book.move_phrase(1, 2) else panic("Rami rejoins before he splits off")
+  expect book.breaks().first() == first
+  expect book.breaks().map(broken => "{broken}") == [
+    "count 9 (Finale, 1): Rami joins behind Omar, but Omar's left hand is holding Rami",
+    "count 13 (Parting, 1): Rami splits off and leads, but Rami is offstage",
+    "count 20 (Parting, 8): Nour joins behind Salma, but Salma is offstage",
+  ]
+  expect "{book.phrase_cue_sheet("Nour", 2)}" == "Cues for Nour in Parting\n  STOP at {first}"
+  expect book.move_phrase(2, 1) is none
+}
+
+test "an edit that changes nothing still returns the first break" {
+  var book = line_piece()
+  first = book.mark_absent("Rami") else panic("Rami leads the split")
+  expect "{first}" == "count 9 (Parting, 1): Rami splits off and leads, but Rami is absent"
+
+  before = copy book
+  expect book.swap_parts("Rami", "Rami") == first
+  expect book == before
+  expect book.mark_present("Omar") == first
+  expect book == before
+  expect book.swap_parts("Dima", "Huda") fails :not_in_cast("Dima")
 }
 
 test "an absence breaks only the steps that need that dancer" {

@@ -43,6 +43,19 @@ test "a dancer who is on stage is told where they start, with a cue or without" 
   ]
 }
 
+test "a dancer may start in a solo or a circle" {
+  var book = line_piece()
+  _ = book.replace_phrase(1, phrase("Ring", 8, [(1, :circle("Layla")), (8, :solo("Layla"))]))
+  stop =
+    "  STOP at count 17 (Finale, 1): Rami joins behind Omar, but Omar's left hand is holding Rami"
+  expect book.slip("Layla", 2).lines() == ["Cues for Layla in Finale", "  start: solo", stop]
+  expect book.slip("Omar", 2).lines() == [
+    "Cues for Omar in Finale",
+    "  start: leading the circle, right hand to Salma, left hand to Rami",
+    stop,
+  ]
+}
+
 test "nobody has a start in the first phrase" {
   book = line_piece()
   for dancer in book.dancers() { expect not book.slip(dancer, 0).contains("start") }
@@ -78,6 +91,19 @@ test "an exit on a phrase's first count is cued, and the next phrase is sat out"
     "    offstage",
   ]
   expect book.slip("Omar", 3) == "Cues for Omar in Drums\n  offstage throughout"
+}
+
+test "a dancer who comes on and goes off in one count doesn't sit the phrase out" {
+  var book = line_piece()
+  peek = phrase("Peek", 2, [(2, :enter(["Nour"])), (2, :exit("Nour"))])
+  expect book.insert_phrase(1, peek) is none
+  expect book.formation_at(each(9, 10)).offstage == ["Nour"]
+  expect not book.phrase_cue_sheet("Nour", 1).sits_out
+  expect book.slip("Nour", 1).lines() == [
+    "Cues for Nour in Peek",
+    "  count 10 (Peek, 2): Nour enters; Nour's group exits",
+    "    offstage",
+  ]
 }
 
 test "with ranks closed, a phrase's sheet gives the steps as they're danced" {

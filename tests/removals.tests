@@ -130,3 +130,27 @@ test "with ranks closed, removing an absent dancer is refused while a step break
   expect book.remove_dancer("Noor") fails :not_in_cast("Noor")
   expect book == before
 }
+
+test "with ranks closed, steps that make room for an absent dancer outlast their removal" {
+  var book = line_piece()
+  expect book.remove_phrase(2) is none
+  expect book.replace_phrase(1, phrase("Guest", 8, [
+    (1, :enter(["Nour"])),
+    (5, :split("Rami")),
+    (5, :join("Omar", "Nour")),
+    (5, :join("Nour", "Rami")),
+  ])) is none
+  expect book.set_close_ranks(true) is none
+  expect book.mark_absent("Nour") is none
+  sheet = book.phrase_cue_sheet("Rami", 1)
+  expect "{sheet}".lines() == [
+    "Cues for Rami in Guest",
+    "  start: number 3 in Layla's line, right hand to Omar, left hand to Salma",
+    "  count 13 (Guest, 5): Rami splits off and leads; Rami joins behind Omar",
+    "    number 3 in Layla's line, right hand to Omar, left hand to Salma",
+  ]
+
+  expect book.remove_dancer("Nour") is none
+  expect book.phrases()[1] == phrase("Guest", 8, [(5, :split("Rami")), (5, :join("Omar", "Rami"))])
+  expect book.phrase_cue_sheet("Rami", 1) == sheet
+}
