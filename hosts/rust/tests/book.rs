@@ -2,6 +2,13 @@ use rehearsal::{draw, join, names, phrase, sample_piece, Outcome};
 use std::process::Command;
 use stet_dabke::{stet::Error::Failed, Book, CastError, CountError, Move, Obstacle};
 
+/// The small caller, ready to run with these arguments.
+fn caller(args: &[&str]) -> Command {
+    let mut command = Command::new(env!("CARGO_BIN_EXE_rehearsal"));
+    command.args(args);
+    command
+}
+
 #[test]
 fn lines_split_and_rejoin() -> Outcome {
     let book = sample_piece()?;
@@ -148,9 +155,7 @@ fn a_refusal_sets_an_arabic_name_apart() -> Outcome {
     let refusal = sample_piece()?.phrase_cue_sheet(omar, 0).unwrap_err();
     assert_eq!(refusal.to_string(), message);
 
-    let refused = Command::new(env!("CARGO_BIN_EXE_rehearsal"))
-        .arg(omar)
-        .output()?;
+    let refused = caller(&[omar]).output()?;
     assert_eq!(refused.status.code(), Some(2));
     assert_eq!(String::from_utf8(refused.stderr)?, message + "\n");
     Ok(())
@@ -158,20 +163,14 @@ fn a_refusal_sets_an_arabic_name_apart() -> Outcome {
 
 #[test]
 fn the_caller_prints_cue_sheets_or_breaks() -> Outcome {
-    let run = |absent: &[&str]| {
-        Command::new(env!("CARGO_BIN_EXE_rehearsal"))
-            .args(absent)
-            .output()
-    };
-
-    let works = run(&["Salma"])?;
+    let works = caller(&["Salma"]).output()?;
     assert_eq!(works.status.code(), Some(0));
     let text = String::from_utf8(works.stdout)?;
     assert!(text.contains("count 13 (Parting, 5): Layla steps out for a solo\n    solo\n"));
     assert!(text.contains("count 36 (Finale, 12): Layla's group exits\n    offstage\n"));
     assert!(text.contains("Cues for Salma\n  offstage throughout\n"));
 
-    let breaks = run(&["Rami"])?;
+    let breaks = caller(&["Rami"]).output()?;
     assert_eq!(breaks.status.code(), Some(1));
     let text = String::from_utf8(breaks.stdout)?;
     assert!(text.contains("count 9 (Parting, 1): Rami splits off and leads, but Rami is absent"));
@@ -180,13 +179,7 @@ fn the_caller_prints_cue_sheets_or_breaks() -> Outcome {
 
 #[test]
 fn the_caller_closes_ranks_and_prints_the_changes_first() -> Outcome {
-    let run = |args: &[&str]| {
-        Command::new(env!("CARGO_BIN_EXE_rehearsal"))
-            .args(args)
-            .output()
-    };
-
-    let closed = run(&["--close-ranks", "Rami"])?;
+    let closed = caller(&["--close-ranks", "Rami"]).output()?;
     assert_eq!(closed.status.code(), Some(0));
     let text = String::from_utf8(closed.stdout)?;
     let expected = [
@@ -200,9 +193,9 @@ fn the_caller_closes_ranks_and_prints_the_changes_first() -> Outcome {
     assert_eq!(text.lines().take(5).collect::<Vec<_>>(), expected);
     assert!(text.contains("Cues for Rami\n  offstage throughout\n"));
 
-    assert_eq!(run(&["--close-ranks"])?, run(&[])?);
+    assert_eq!(caller(&["--close-ranks"]).output()?, caller(&[]).output()?);
 
-    let late = run(&["Rami", "--close-ranks"])?;
+    let late = caller(&["Rami", "--close-ranks"]).output()?;
     assert_eq!(late.status.code(), Some(2));
     assert_eq!(late.stderr, b"--close-ranks isn't in the cast\n");
     Ok(())
@@ -214,7 +207,7 @@ fn the_caller_refuses_a_name_that_is_not_utf8() -> Outcome {
     use std::{ffi::OsStr, os::unix::ffi::OsStrExt};
 
     // This is Omar in Windows-1256, an older encoding of Arabic.
-    let refused = Command::new(env!("CARGO_BIN_EXE_rehearsal"))
+    let refused = caller(&[])
         .arg(OsStr::from_bytes(b"\xda\xe3\xd1"))
         .output()?;
     assert_eq!(refused.status.code(), Some(2));
@@ -227,10 +220,7 @@ fn the_caller_refuses_a_name_that_is_not_utf8() -> Outcome {
 #[test]
 fn the_caller_fails_cleanly_on_a_full_disk() -> Outcome {
     let full = || std::fs::File::options().write(true).open("/dev/full");
-    let status = Command::new(env!("CARGO_BIN_EXE_rehearsal"))
-        .stdout(full()?)
-        .stderr(full()?)
-        .status()?;
+    let status = caller(&[]).stdout(full()?).stderr(full()?).status()?;
     assert_eq!(status.code(), Some(2));
     Ok(())
 }
