@@ -27,15 +27,15 @@ fn any_move(edit rng: random.Rng) -> Move {
   }
 }
 
-// Four phrases, of just the moves that the model can make.
+// Four phrases, of just the moves that Hands can make.
 fn working_book(edit rng: random.Rng) -> Book {
-  var book = Book.new(troupe), model = Hands { cast: troupe }
+  var book = Book.new(troupe), hands = Hands { cast: troupe }
   for number in 1..=4 {
     var phrase = Phrase { name: "Phrase {number}", length: 1 + rng.below(6), steps: [] }
     for count in 1..=phrase.length {
       for _ in 0..5 {
         action = any_move(edit rng)
-        if model.perform(action) { phrase.steps.push(Step { count, action }) }
+        if hands.perform(action) { phrase.steps.push(Step { count, action }) }
       }
     }
 
@@ -55,6 +55,8 @@ type Edit =
   | shuffle_steps
   | add_step
 
+fn any_edit(edit rng: random.Rng) -> Edit { Edit.all[rng.below(Edit.all.size)] }
+
 // Removes a dancer, unless they're absent and a step breaks, when it has to be refused. Returns the
 // first break either way.
 fn try_to_remove(edit book: Book, dancer: Dancer) -> Break? {
@@ -67,12 +69,12 @@ fn try_to_remove(edit book: Book, dancer: Dancer) -> Break? {
   first
 }
 
-// Returns the step that the edit reports as the first to break.
-fn apply(edit book: Book, change: Edit, edit rng: random.Rng) -> Break? {
+// Makes a random edit of this kind, and returns the step that it reports as the first to break.
+fn apply(edit book: Book, kind: Edit, edit rng: random.Rng) -> Break? {
   (dancers, phrases) = (book.dancers(), book.phrases())
   (at, to) = (rng.below(phrases.size), rng.below(phrases.size))
   var phrase = copy phrases[at]
-  match change {
+  match kind {
     :absence => {
       dancer = dancers[rng.below(dancers.size)]
       if book.absent().has(dancer) { book.mark_present(dancer) } else { book.mark_absent(dancer) }
@@ -97,35 +99,52 @@ fn apply(edit book: Book, change: Edit, edit rng: random.Rng) -> Break? {
   }
 }
 
-// Dances the book in the model, a count at a time, and returns the steps that the model can't make.
-fn compare_with_model(book: Book) -> List<TimedStep> {
-  (dancers, sheets, breaks) = (book.dancers(), book.cue_sheets(), book.breaks())
-  var model = Hands { cast: dancers, absent: book.absent() }, broken = List<TimedStep>(), count = 0
+// Every count of a book in order, with its steps as they're listed. This goes by the phrases alone,
+// so that it checks the library's schedule.
+fn steps_by_count(book: Book) -> Map<Int, List<TimedStep>> {
+  var counts = Map<Int, List<TimedStep>>()
   for at, phrase in book.phrases() {
     for phrase_count in 1..=phrase.length {
-      count += 1
+      count = counts.size + 1
       timing = Timing { count, phrase: at, phrase_name: phrase.name, phrase_count }
+      var steps = List<TimedStep>()
       for index, step in phrase.steps {
-        if step.count == phrase_count and not model.perform(step.action) {
-          expect model.is_stopped_by(step.action, breaks[broken.size].obstacle)
-          broken.push(TimedStep { timing, index, action: step.action })
-        }
+        if step.count != phrase_count { continue }
+        steps.push(TimedStep { timing, index, action: step.action })
       }
 
-      if broken.is_empty() {
-        places = dancers.map(dancer => model.place(dancer))
-        expect book.places_at(count) == places
-        expect sheets.map(sheet => follow(sheet, count)) == places
-        formation = book.formation_at(count)
-        expect formation.offstage == dancers.filter(dancer => not model.on_stage.has(dancer))
-        for line in formation.groups {
-          for number, dancer in line.dancers { expect line.place(number) == model.place(dancer) }
-        }
-      } else {
-        expect book.places_at(count) fails :broken(first) and first == breaks[0]
-        expect book.formation_at(count) fails :broken(first) and first == breaks[0]
-        expect sheets.all(sheet => sheet.cues.all(cue => cue.timing.count < count))
+      counts[count] = steps
+    }
+  }
+
+  counts
+}
+
+// Dances the book in Hands, a count at a time, and returns the steps that can't be made there.
+fn compare_with_hands(book: Book) -> List<TimedStep> {
+  (dancers, sheets, breaks) = (book.dancers(), book.cue_sheets(), book.breaks())
+  var hands = Hands { cast: dancers, absent: book.absent() }, broken = List<TimedStep>()
+  for count, steps in steps_by_count(book) {
+    for step in steps {
+      if not hands.perform(step.action) {
+        expect hands.is_stopped_by(step.action, breaks[broken.size].obstacle)
+        broken.push(step)
       }
+    }
+
+    if broken.is_empty() {
+      places = hands.places()
+      expect book.places_at(count) == places
+      expect sheets.map(sheet => follow(sheet, count)) == places
+      formation = book.formation_at(count)
+      expect formation.offstage == dancers.filter(dancer => not hands.on_stage.has(dancer))
+      for line in formation.groups {
+        for number, dancer in line.dancers { expect line.place(number) == hands.place(dancer) }
+      }
+    } else {
+      expect book.places_at(count) fails :broken(first) and first == breaks[0]
+      expect book.formation_at(count) fails :broken(first) and first == breaks[0]
+      expect sheets.all(sheet => sheet.cues.all(cue => cue.timing.count < count))
     }
   }
 
@@ -141,19 +160,27 @@ fn follow(sheet: CueSheet, count: Int) -> Place {
     else Place { dancer: sheet.dancer, role: :offstage, right: none, left: none }
 }
 
-test "places, cue sheets and breaks agree with the model after each edit" (seed: Int) {
+test "places, cue sheets and breaks agree with Hands after each edit" (seed: Int) {
   var rng = random.new(seed)
   var book = working_book(edit rng)
-  expect compare_with_model(book).is_empty()
+  expect compare_with_hands(book).is_empty()
   for _ in 0..3 {
-    change = Edit.all[rng.below(Edit.all.size)]
-    first = apply(edit book, change, edit rng)
-    expect first?.step == compare_with_model(book).first()
+    first = apply(edit book, any_edit(edit rng), edit rng)
+    expect first?.step == compare_with_hands(book).first()
   }
 }
 
+// Each group's dancers on a count, whatever order the groups are listed in.
 fn lines(book: Book, count: Int) -> List<List<Dancer>> {
   book.formation_at(count).groups.map(line => line.dancers).sorted()
+}
+
+// The same, with these dancers struck out.
+fn lines_without(book: Book, count: Int, absent: [Dancer]) -> List<List<Dancer>> {
+  lines(book, count)
+    .map(line => line.filter(dancer => not absent.has(dancer)))
+    .filter(line => not line.is_empty())
+    .sorted()
 }
 
 test "as far as a piece works without some dancers, the others keep their order" (seed: Int) {
@@ -165,9 +192,7 @@ test "as far as a piece works without some dancers, the others keep their order"
       first = short.mark_absent(absentee)
       end = if first is some(broken) { broken.step.timing.count - 1 } else { full.length() }
       for count in 1..=end {
-        others =
-          lines(full, count).map(line => line.filter(dancer => not short.absent().has(dancer)))
-        expect lines(short, count) == others.filter(line => not line.is_empty()).sorted()
+        expect lines(short, count) == lines_without(full, count, short.absent())
       }
     }
   }
@@ -202,8 +227,8 @@ test "two dancers who swap parts swap spots on every count" (seed: Int) {
 
   stand_ins = Map<Dancer, Dancer>.of_pairs([("A", "B"), ("B", "A")])
   for count in 1..=book.length() {
-    renamed = lines(book, count).map(line => line.map(dancer => stand_ins.get(dancer) else dancer))
-    expect lines(swapped, count) == renamed.sorted()
+    expected = lines(book, count).map(line => line.map(dancer => stand_ins.get(dancer) else dancer))
+    expect lines(swapped, count) == expected.sorted()
   }
 }
 
@@ -215,51 +240,43 @@ fn short_handed_book(edit rng: random.Rng) -> Book {
   book
 }
 
-// Dances a book with ranks closed in two models: as written with everyone there, and as it's danced
-// by those present.
+// Dances a book with ranks closed twice in Hands: as written with everyone there, and as it's
+// danced by those present.
 fn compare_with_closed_ranks(book: Book) {
   (dancers, absent, sheets) = (book.dancers(), book.absent(), book.cue_sheets())
   var everyone = copy book
   for dancer in absent { _ = everyone.mark_present(dancer) }
   first = everyone.set_close_ranks(false)
-  expect first?.step == compare_with_model(everyone).first()
+  expect first?.step == compare_with_hands(everyone).first()
   expect book.first_break() == first and book.breaks() == everyone.breaks()
   expect sheets.all(sheet => sheet.stops_at == first)
 
   var full = Hands { cast: dancers }, short = Hands { cast: dancers, absent }
-  var changes = List<Change>(), cued = List.filled(dancers.size, List<(Int, Move)>()), count = 0
-  for at, phrase in book.phrases() {
-    for phrase_count in 1..=phrase.length {
-      count += 1
-      if first is some(broken) and broken.step.timing.count <= count {
-        expect book.formation_at(count) fails :broken(reported) and reported == broken
-        expect book.places_at(count) fails :broken(reported) and reported == broken
-        continue
-      }
-
-      timing = Timing { count, phrase: at, phrase_name: phrase.name, phrase_count }
-      for index, step in phrase.steps {
-        if step.count != phrase_count { continue }
-        danced = full.as_danced(step.action, absent)
-        expect full.perform(step.action)
-        if danced != step.action {
-          changes.push(Change { step: TimedStep { timing, index, action: step.action }, danced })
-        }
-
-        move = danced else continue
-        before = short.places()
-        expect short.perform(move)
-        for number, place in short.places() {
-          if place != before[number] { cued[number].push((count, move)) }
-        }
-      }
-
-      places = full.without(absent).places()
-      expect short.places() == places and book.places_at(count) == places
-      expect sheets.map(sheet => follow(sheet, count)) == places
-      others = lines(everyone, count).map(line => line.filter(dancer => not absent.has(dancer)))
-      expect lines(book, count) == others.filter(line => not line.is_empty()).sorted()
+  var changes = List<Change>(), cued = List.filled(dancers.size, List<(Int, Move)>())
+  for count, steps in steps_by_count(book) {
+    if first is some(broken) and broken.step.timing.count <= count {
+      expect book.formation_at(count) fails :broken(reported) and reported == broken
+      expect book.places_at(count) fails :broken(reported) and reported == broken
+      continue
     }
+
+    for step in steps {
+      danced = full.as_danced(step.action, absent)
+      expect full.perform(step.action)
+      if danced != step.action { changes.push(Change { step, danced }) }
+
+      move = danced else continue
+      before = short.places()
+      expect short.perform(move)
+      for number, place in short.places() {
+        if place != before[number] { cued[number].push((count, move)) }
+      }
+    }
+
+    places = full.without(absent).places()
+    expect short.places() == places and book.places_at(count) == places
+    expect sheets.map(sheet => follow(sheet, count)) == places
+    expect lines(book, count) == lines_without(everyone, count, absent)
   }
 
   expect book.changes() == changes
@@ -269,14 +286,14 @@ fn compare_with_closed_ranks(book: Book) {
   }
 }
 
-test "with ranks closed, places, cues, changes and breaks agree with the model after each edit" (
+test "with ranks closed, places, cues, changes and breaks agree with Hands after each edit" (
   seed: Int,
 ) {
   var rng = random.new(seed)
   var book = short_handed_book(edit rng)
   compare_with_closed_ranks(book)
   for _ in 0..3 {
-    first = apply(edit book, Edit.all[rng.below(Edit.all.size)], edit rng)
+    first = apply(edit book, any_edit(edit rng), edit rng)
     expect first == book.first_break()
     compare_with_closed_ranks(book)
   }
@@ -380,8 +397,8 @@ test "the phrases' sheets share out the whole one, with ranks closed or not" (se
   var rng = random.new(seed)
   var book = working_book(edit rng)
   compare_phrase_sheets(book)
-  for change in [:absence, Edit.all[rng.below(Edit.all.size)]] {
-    _ = apply(edit book, change, edit rng)
+  for kind in [:absence, any_edit(edit rng)] {
+    _ = apply(edit book, kind, edit rng)
     for is_on in [true, false] {
       _ = book.set_close_ranks(is_on)
       compare_phrase_sheets(book)
