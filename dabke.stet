@@ -1,6 +1,6 @@
 // A book of dabke formations: who holds whose hand on each count of a piece.
 
-part proofs/book
+part script, theorems, proofs/phrase_sheets, proofs/removal_ranks_closed
 
 // A panic during an edit would cost the caller its book.
 must only panic explicitly
@@ -432,232 +432,4 @@ export fn Book.phrase_cue_sheet(self, dancer: Dancer, at: Size) -> PhraseCueShee
   @cast.check_has(dancer)
   span = @piece.span(at)
   @cue_sheet(dancer).cut_to(span)
-}
-
-// If I follow my cue sheet, I'm where the book says I am on every count that has a formation.
-pub proof fn cues_lead_to_places(book: Book, count: Int) {
-  claim if book.places_at(count) returns places {
-    every place in places {
-      cues.follow(book.cue_sheet(place.dancer).cues, place.dancer, count) == place
-    }
-  }
-
-  claim if book.places_at(count) returns places {
-    book.cue_sheets().map(sheet => cues.follow(sheet.cues, sheet.dancer, count)) == places
-  }
-
-  if book.places_at(count) returns places
-      and book.cue_sheets() returns sheets
-      and book.script() returns script {
-    prove every at, sheet in sheets { sheet.is_for(book.cast, script.steps, book.dancers()[at]) }
-    prove every at, sheet in sheets {
-      model.position_of(cues.follow(sheet.cues, sheet.dancer, count))
-        == model.position_of(places[at])
-    }
-  }
-}
-
-// That's so even if a phrase's sheet is all that I have.
-pub proof fn a_slip_is_enough(book: Book, number: Size, at: Size, count: Int) {
-  require number < book.dancers().size, at < book.phrases().size
-  require book.piece.counts_before(at) < count <= book.piece.counts_before(at + 1)
-
-  claim if book.phrase_cue_sheet(book.dancers()[number], at) returns sheet
-      and book.places_at(count) returns places {
-    sheet.follow(count) == places[number]
-  }
-
-  dancer = book.dancers()[number]
-  if book.phrase_cue_sheet(dancer, at) returns sheet
-      and book.places_at(count) returns places
-      and book.cue_sheet(dancer) returns whole
-      and book.piece.span(at) returns span {
-    cues_lead_to_places(book, count)
-    prove places[number].dancer == dancer
-    prove is_before(count, whole.stops_at)
-    cues.cut_leads_alike(whole, book.cast, book.script().steps, span, count)
-    prove sheet == whole.cut_to(span)
-  }
-}
-
-// A phrase's sheet has a start just if the count before it has a formation with me on stage, and
-// it's my place there.
-pub proof fn start_is_the_place_before(book: Book, number: Size, at: Size, count: Int) {
-  require number < book.dancers().size, at < book.phrases().size
-  require count == book.piece.counts_before(at)
-
-  claim if book.phrase_cue_sheet(book.dancers()[number], at) returns sheet
-      and book.places_at(count) returns places {
-    sheet.start == if places[number].role == :offstage { none } else { places[number] }
-  }
-
-  claim if book.phrase_cue_sheet(book.dancers()[number], at) returns sheet
-      and book.first_break() returns first
-      and (at == 0 or not is_before(count, first)) {
-    sheet.start is none
-  }
-
-  dancer = book.dancers()[number]
-  if book.places_at(count) returns places and book.cue_sheet(dancer) returns whole {
-    cues_lead_to_places(book, count)
-    prove cues.follow(whole.cues, dancer, count) == places[number]
-  }
-
-  everyone_starts_offstage(book, dancer)
-}
-
-// If my sheet says that I sit a phrase out, I'm offstage on each of its counts. If it doesn't, and
-// has no cue or stop, I'm on stage on each of them.
-pub proof fn sitting_out_is_being_offstage(book: Book, number: Size, at: Size, count: Int) {
-  require number < book.dancers().size, at < book.phrases().size
-  require book.piece.counts_before(at) < count <= book.piece.counts_before(at + 1)
-
-  claim if book.phrase_cue_sheet(book.dancers()[number], at) returns sheet
-      and book.places_at(count) returns places {
-    sheet.sits_out
-      == (places[number].role == :offstage and sheet.cues.is_empty() and sheet.stops_at is none)
-  }
-
-  dancer = book.dancers()[number]
-  if book.phrase_cue_sheet(dancer, at) returns sheet
-      and book.places_at(count) returns places
-      and book.cue_sheet(dancer) returns whole
-      and sheet.cues.is_empty() {
-    cues_lead_to_places(book, count)
-    prove places[number].dancer == dancer
-
-    // The whole sheet leads to this place, and hasn't moved the dancer since the phrase began.
-    prove cues.follow(whole.cues, dancer, count) == places[number]
-    cues.no_cue_is_no_move(whole.cues, dancer, book.piece.counts_before(at), count)
-  }
-}
-
-// With close ranks off, however many more dancers are absent, the others keep their groups and
-// their order, on every count that has a formation both with them and without them.
-pub proof fn absences_keep_order(full: Book, short: Book, count: Int) {
-  require short.phrases() == full.phrases(), not short.ranks_closed(), not full.ranks_closed()
-  require every dancer in full.absent() { short.absent().has(dancer) }
-
-  claim if full.formation_at(count) returns before and short.formation_at(count) returns after {
-    after.groups.map(group => group.dancers)
-      == before.groups.map(group => group.dancers.filter(dancer => not short.absent().has(dancer)))
-  } by {
-    model.steps_close_up(full.cast, short.cast, model.up_to(full.piece.schedule(), count))
-  }
-}
-
-// With ranks closed, no absence breaks a piece, and those present have the groups and the order
-// that they'd have with everyone there.
-pub proof fn closed_ranks_follow_the_full_cast(full: Book, short: Book, count: Int) {
-  require short.dancers() == full.dancers(), short.phrases() == full.phrases()
-  require short.ranks_closed(), not full.ranks_closed(), full.absent().is_empty()
-
-  claim short.first_break() == full.first_break() and short.breaks() == full.breaks()
-  claim if full.formation_at(count) returns before and short.formation_at(count) returns after {
-    model.has_closed_ranks(chains_of(after.groups), chains_of(before.groups), short.absent())
-  } by {
-    steps = short.piece.schedule()
-    working = rehearsal.steps_before(steps, short.first_break())
-    prove steps == full.piece.schedule() and short.checked_cast() == full.checked_cast()
-    if short.first_break() is some(first) {
-      rehearsal.up_to_is_prefix(steps, first.step.timing.count - 1)
-      rehearsal.up_to_twice(steps, first.step.timing.count - 1, count)
-    }
-
-    model.danced_up_to(full.cast, short.absent(), working, count)
-    model.ranks_close(full.cast, short.cast, short.absent(), model.up_to(steps, count))
-  }
-}
-
-fn Book.stage_at(self, count: Int) -> Stage fails CountError {
-  spec broken = model.broken_steps(@checked_cast(), @piece.schedule())
-
-  claim succeeds
-    == (1 <= count <= @length() and (broken.is_empty() or count < broken[0].timing.count))
-  claim (fails :outside_piece(_, _)) == (count < 1 or count > @length())
-  claim if fails :broken(first) { first.step == broken.first() }
-  claim if fails :broken(first) { first.has_true_reason(@checked_cast(), @piece.schedule()) }
-  claim if succeeds {
-    rehearsal.has_danced(result, @cast, model.up_to(@script().steps, count))
-  }
-
-  if not (1 <= count <= @length()) { fail :outside_piece(count, @length()) }
-  script = @script()
-  if script.cut_short_by is some(first) and first.step.timing.count <= count { fail :broken(first) }
-  rehearsal.stage_at(@cast, script.steps, count) catch first { fail :broken(first) }
-}
-
-// The cast that the written steps have to work for.
-fn Book.checked_cast(self) -> Cast {
-  claim result.dancers == @dancers()
-  claim if @ranks_closed() { result.absent.is_empty() } else { result.absent == @absent() }
-
-  if @is_closing_ranks { @cast.in_full() } else { @cast }
-}
-
-// What those who are present are given to dance.
-type Script {
-  steps: List<TimedStep>,
-  // With ranks closed, the steps end before the full cast's first break. It has to be kept here,
-  // since those present might be able to make that step.
-  cut_short_by: Break?,
-}
-  claim piece.in_dance_order(@steps)
-  claim every step in @steps { is_before(step.timing.count, @cut_short_by) }
-
-fn Book.script(self) -> Script {
-  claim if not @ranks_closed() {
-    result.steps == @piece.schedule() and result.cut_short_by is none
-  }
-
-  claim if @ranks_closed() {
-    result.cut_short_by == @first_break()
-      and result.steps == model.danced_steps(
-        @checked_cast(),
-        @absent(),
-        rehearsal.steps_before(@piece.schedule(), @first_break()),
-      )
-  }
-
-  // Every step as danced is a legal move for those present, and names nobody who is absent.
-  claim if @ranks_closed() { model.broken_steps(@cast, result.steps).is_empty() }
-  claim if @ranks_closed() {
-    every step in result.steps {
-      every dancer in @absent() { not model.is_named_in(dancer, step.action) }
-    }
-  }
-
-  if not @is_closing_ranks {
-    return Script { steps: @piece.schedule(), cut_short_by: none }
-  }
-
-  first = @first_break()
-  working = rehearsal.steps_before(@piece.schedule(), first)
-  proof {
-    if first is some(broken) {
-      rehearsal.earlier_steps_work(@checked_cast(), @piece.schedule(), broken.step.timing.count - 1)
-      rehearsal.up_to_is_prefix(@piece.schedule(), broken.step.timing.count - 1)
-    }
-
-    model.danced_steps_keep_time(@checked_cast(), @absent(), working)
-    model.danced_steps_name_no_absentee(@checked_cast(), @absent(), working)
-    model.ranks_close(@checked_cast(), @cast, @absent(), working)
-  }
-
-  Script { steps: ranks.as_danced(@cast.in_full(), @cast.absent, working), cut_short_by: first }
-}
-
-fn Script.sheet(self, cast: Cast, dancer: Dancer) -> CueSheet {
-  proved require @cut_short_by is none or model.broken_steps(cast, @steps).is_empty()
-
-  claim result.is_for(cast, @steps, dancer)
-  claim if @cut_short_by is none {
-    result.stops_at_first_break(cast, @steps)
-  } else {
-    result.stops_at == @cut_short_by
-  }
-
-  var sheet = cues.sheet(cast, @steps, dancer)
-  if @cut_short_by is some(first) { sheet.stops_at = first }
-  sheet
 }
