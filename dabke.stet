@@ -306,18 +306,12 @@ export fn Book.breaks(self) -> List<Break> {
 export fn Book.changes(self) -> List<Change> {
   claim if not @ranks_closed() { result.is_empty() }
   claim if @ranks_closed() {
-    result
-      == ranks.fates(
-        @checked_cast(),
-        @absent(),
-        rehearsal.steps_before(@piece.schedule(), @first_break()),
-      ).filter(change => change.danced != change.step.action)
+    result == ranks.fates(@checked_cast(), @absent(), @working_part().steps)
+      .filter(change => change.danced != change.step.action)
   }
 
   if not @is_closing_ranks { return [] }
-
-  working = rehearsal.steps_before(@piece.schedule(), @first_break())
-  ranks.changes(@cast.in_full(), @cast.absent, working)
+  ranks.changes(@cast.in_full(), @cast.absent, @working_part().steps)
 }
 
 // The lines, circles and solos on a count, once its steps have been made.

@@ -27,15 +27,6 @@ pub spec fn is_before(count: Int, first_break: Break?) -> Bool {
   if first_break is some(first) { count < first.step.timing.count } else { true }
 }
 
-// The steps that come before this break's count, if there is one.
-pub fn steps_before(steps: [TimedStep], first_break: Break?) -> List<TimedStep> {
-  claim result
-    == if first_break is some(first) { up_to(steps, first.step.timing.count - 1) } else { steps }
-
-  first = first_break else return steps
-  steps.filter(step => step.timing.count < first.step.timing.count)
-}
-
 // Whether all of these steps worked, and led to this stage.
 pub spec fn has_danced(stage: Stage, cast: Cast, steps: [TimedStep]) -> Bool {
   stage.cast == cast

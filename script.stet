@@ -3,11 +3,11 @@
 
 part of dabke
 
-// What those who are present are given to dance.
+// Steps for a cast to dance.
 type Script {
   steps: List<TimedStep>,
-  // With ranks closed, the steps end before the full cast's first break. It has to be kept here,
-  // since those present might be able to make that step.
+  // The break that the steps were made to end before, if any. With ranks closed, it can't be found
+  // again by dancing on, since those present might be able to make that step.
   cut_short_by: Break?,
 }
   claim piece.in_dance_order(@steps)
@@ -21,6 +21,29 @@ fn Book.checked_cast(self) -> Cast {
   if @is_closing_ranks { @cast.in_full() } else { @cast }
 }
 
+// The written steps that work, which are those before the first break's count.
+fn Book.working_part(self) -> Script {
+  claim result.cut_short_by == @first_break()
+  claim result.steps
+    == if result.cut_short_by is some(first) {
+      model.up_to(@piece.schedule(), first.step.timing.count - 1)
+    } else {
+      @piece.schedule()
+    }
+
+  claim model.broken_steps(@checked_cast(), result.steps).is_empty()
+
+  first = @first_break() else return Script { steps: @piece.schedule(), cut_short_by: none }
+  proof {
+    rehearsal.earlier_steps_work(@checked_cast(), @piece.schedule(), first.step.timing.count - 1)
+    rehearsal.up_to_is_prefix(@piece.schedule(), first.step.timing.count - 1)
+  }
+
+  steps = @piece.schedule().filter(step => step.timing.count < first.step.timing.count)
+  Script { steps, cut_short_by: first }
+}
+
+// What those who are present are given to dance.
 fn Book.script(self) -> Script {
   claim if not @ranks_closed() {
     result.steps == @piece.schedule() and result.cut_short_by is none
@@ -28,11 +51,7 @@ fn Book.script(self) -> Script {
 
   claim if @ranks_closed() {
     result.cut_short_by == @first_break()
-      and result.steps == model.danced_steps(
-        @checked_cast(),
-        @absent(),
-        rehearsal.steps_before(@piece.schedule(), @first_break()),
-      )
+      and result.steps == model.danced_steps(@checked_cast(), @absent(), @working_part().steps)
   }
 
   // Every step as danced is a legal move for those present, and names nobody who is absent.
@@ -47,20 +66,15 @@ fn Book.script(self) -> Script {
     return Script { steps: @piece.schedule(), cut_short_by: none }
   }
 
-  first = @first_break()
-  working = rehearsal.steps_before(@piece.schedule(), first)
+  working = @working_part()
   proof {
-    if first is some(broken) {
-      rehearsal.earlier_steps_work(@checked_cast(), @piece.schedule(), broken.step.timing.count - 1)
-      rehearsal.up_to_is_prefix(@piece.schedule(), broken.step.timing.count - 1)
-    }
-
-    model.danced_steps_keep_time(@checked_cast(), @absent(), working)
-    model.danced_steps_name_no_absentee(@checked_cast(), @absent(), working)
-    model.ranks_close(@checked_cast(), @cast, @absent(), working)
+    model.danced_steps_keep_time(@checked_cast(), @absent(), working.steps)
+    model.danced_steps_name_no_absentee(@checked_cast(), @absent(), working.steps)
+    model.ranks_close(@checked_cast(), @cast, @absent(), working.steps)
   }
 
-  Script { steps: ranks.as_danced(@cast.in_full(), @cast.absent, working), cut_short_by: first }
+  steps = ranks.as_danced(@cast.in_full(), @cast.absent, working.steps)
+  Script { steps, cut_short_by: working.cut_short_by }
 }
 
 fn Book.stage_at(self, count: Int) -> Stage fails CountError {

@@ -27,7 +27,7 @@ pub proof fn closed_ranks_follow_the_full_cast(full: Book, short: Book, count: I
     model.has_closed_ranks(chains_of(after.groups), chains_of(before.groups), short.absent())
   } by {
     steps = short.piece.schedule()
-    working = rehearsal.steps_before(steps, short.first_break())
+    working = short.working_part().steps
     prove steps == full.piece.schedule() and short.checked_cast() == full.checked_cast()
     if short.first_break() is some(first) {
       rehearsal.up_to_is_prefix(steps, first.step.timing.count - 1)

@@ -19,7 +19,7 @@ proof fn span_picks_out_its_phrase(book: Book, dancer: Dancer, at: Size) {
     piece.counts_follow_phrases(book.piece, at)
     piece.counts_follow_phrases(book.piece, at + 1)
     if book.ranks_closed() {
-      working = rehearsal.steps_before(steps, book.first_break())
+      working = book.working_part().steps
       model.danced_steps_keep_time(book.checked_cast(), book.absent(), working)
     }
 
@@ -42,7 +42,7 @@ proof fn everyone_starts_offstage(book: Book, dancer: Dancer) {
 
   if book.cue_sheet(dancer) returns whole {
     if book.ranks_closed() {
-      working = rehearsal.steps_before(book.piece.schedule(), book.first_break())
+      working = book.working_part().steps
       model.danced_steps_keep_time(book.checked_cast(), book.absent(), working)
     }
 
