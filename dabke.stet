@@ -183,7 +183,7 @@ export fn Book.remove_dancer(edit self, dancer: Dancer) -> Break? fails CastErro
 
   // With ranks closed, the steps become what they'd be with that dancer alone absent.
   claim if passes_on and succeeds {
-    @piece.keeps_only(
+    @piece.is_rewrite_of(
       old @piece,
       model.danced_steps((old self).checked_cast(), [dancer], (old @piece).schedule()),
     )
@@ -220,7 +220,7 @@ export fn Book.remove_dancer(edit self, dancer: Dancer) -> Break? fails CastErro
   if @cast.absent.has(dancer) {
     if @first_break() is some(first) { fail :broken(first) }
     if @is_closing_ranks {
-      @piece.keep_only(ranks.as_danced(@cast.in_full(), [dancer], @piece.schedule()))
+      @piece.rewrite_as(ranks.as_danced(@cast.in_full(), [dancer], @piece.schedule()))
     } else {
       @piece.drop_from_entrances(dancer)
     }

@@ -9,7 +9,7 @@ spec fn has_passed_on(now: Book, earlier: Book, dancer: Dancer) -> Bool {
     and earlier.ranks_closed()
     and model.is_removal(now.cast, earlier.cast, dancer)
     and model.broken_steps(full, steps).is_empty()
-    and now.piece.keeps_only(earlier.piece, model.danced_steps(full, [dancer], steps))
+    and now.piece.is_rewrite_of(earlier.piece, model.danced_steps(full, [dancer], steps))
 }
 
 proof fn removal_keeps_the_moves(now: Book, earlier: Book, dancer: Dancer) {
@@ -22,14 +22,14 @@ proof fn removal_keeps_the_moves(now: Book, earlier: Book, dancer: Dancer) {
 
   require model.is_removal(now.cast, earlier.cast, dancer),
     model.broken_steps(full, written).is_empty()
-  require now.piece.keeps_only(earlier.piece, passed)
+  require now.piece.is_rewrite_of(earlier.piece, passed)
 
   claim model.broken_steps(reduced, rewritten).is_empty()
   claim model.are_same_moves(model.danced_steps(reduced, now.absent(), rewritten), before)
   claim model.casts_agree(now.cast, earlier.cast, before)
 
   model.danced_steps_keep_time(full, [dancer], written)
-  piece.kept_steps_are_scheduled(now.piece, earlier.piece, passed)
+  piece.rewritten_steps_are_scheduled(now.piece, earlier.piece, passed)
   model.ranks_close(full, reduced, [dancer], written)
   model.same_moves_lead_alike(reduced, rewritten, reduced, passed)
   model.steps_pass_on_twice(

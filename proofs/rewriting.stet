@@ -1,9 +1,9 @@
-// Why a piece that keeps only some of its steps is scheduled as just those steps.
+// Why a piece that's rewritten as some of its steps, with new moves, is scheduled as just those.
 
 part of piece
 
-pub proof fn kept_steps_are_scheduled(now: Piece, earlier: Piece, kept: [TimedStep]) {
-  require now.keeps_only(earlier, kept), in_dance_order(kept)
+pub proof fn rewritten_steps_are_scheduled(now: Piece, earlier: Piece, kept: [TimedStep]) {
+  require now.is_rewrite_of(earlier, kept), in_dance_order(kept)
   require model.has_timings_of(earlier.schedule(), kept)
 
   claim model.are_same_moves(now.schedule(), kept)
@@ -76,7 +76,7 @@ proof fn indexes_keep_order(kept: [TimedStep], phrase: Int, index: Int, later: I
 }
 
 proof fn step_moves_up(written: [Step], phrase: Int, kept: [TimedStep], index: Int) {
-  spec steps = kept_steps(written, phrase, kept)
+  spec steps = rewritten_steps(written, phrase, kept)
   claim steps.size == kept_before(kept, phrase, written.size)
   claim if 0 <= index < written.size and move_at(kept, phrase, index) is some(action) {
     steps.get(kept_before(kept, phrase, index)) is some(step)
@@ -90,14 +90,14 @@ proof fn step_moves_up(written: [Step], phrase: Int, kept: [TimedStep], index: I
 }
 
 proof fn kept_step_has_source(written: [Step], phrase: Int, kept: [TimedStep], index: Int) {
-  require 0 <= index < kept_steps(written, phrase, kept).size
+  require 0 <= index < rewritten_steps(written, phrase, kept).size
 
   claim any step in kept {
     step.timing.phrase == phrase and kept_before(kept, phrase, step.index) == index
   }
 
   earlier = written[..written.size - 1]
-  if index < kept_steps(earlier, phrase, kept).size {
+  if index < rewritten_steps(earlier, phrase, kept).size {
     kept_step_has_source(earlier, phrase, kept, index)
   } else {
     step_moves_up(earlier, phrase, kept, 0)
