@@ -1,7 +1,8 @@
 // The dance in plain terms, for claims to compare the library with. None of this is built, and it
 // has to stay apart from the code that it judges, so that one slip can't change both.
 
-part proofs/absence, proofs/chains, proofs/passing_on, proofs/ranks, proofs/removal
+part proofs/absence, proofs/chains, proofs/passing_on, proofs/ranks
+part proofs/removal_ranks_off, proofs/schedules
 
 import ./cast { Cast, Dancer }
 import ./group { Group, Place }
@@ -55,19 +56,6 @@ pub spec fn dance_alike(
     and every count: Int {
       after_steps(cast, up_to(steps, count)) == after_steps(other_cast, up_to(other_steps, count))
     }
-}
-
-pub spec fn are_timed_alike(steps: [TimedStep], others: [TimedStep]) -> Bool {
-  steps.size == others.size and every at, step in steps {
-    step.timing == others[at].timing and step.index == others[at].index
-  }
-}
-
-// Whether these are the same moves on the same counts, wherever their phrases list them.
-pub spec fn are_same_moves(steps: [TimedStep], others: [TimedStep]) -> Bool {
-  steps.size == others.size and every at, step in steps {
-    step.timing == others[at].timing and step.action == others[at].action
-  }
 }
 
 // The moves on this count that change a dancer's place, in order.
@@ -147,6 +135,13 @@ pub spec fn after_solo(chains: [Chain], dancer: Dancer) -> List<Chain>? {
 // Those of these dancers who are present, in order.
 pub spec fn others(dancers: [Dancer], absent: [Dancer]) -> List<Dancer> {
   dancers.filter(dancer => not absent.has(dancer))
+}
+
+// Whether the first cast is the second one, less a dancer who was absent.
+pub spec fn is_removal(cast: Cast, old_cast: Cast, dancer: Dancer) -> Bool {
+  old_cast.absent.has(dancer)
+    and cast.dancers == old_cast.dancers.filter(other => other != dancer)
+    and cast.absent == old_cast.absent.filter(other => other != dancer)
 }
 
 // The dancer's chain, or none if they're offstage.

@@ -1,4 +1,5 @@
-// Why removing an absent dancer changes nothing: the schedules line up, and so does each move.
+// Why removing an absent dancer changes nothing with close ranks off: the schedules line up, and so
+// does each move.
 
 part of model
 
@@ -33,33 +34,6 @@ pub proof fn removal_changes_nothing(
     rehearsal.up_to_is_prefix(steps, count)
     rehearsal.up_to_is_prefix(old_steps, count)
     steps_ignore_removal(cast, up_to(steps, count), old_cast, up_to(old_steps, count), dancer)
-  }
-}
-
-// Whether the first cast is the second one, less a dancer who was absent.
-pub spec fn is_removal(cast: Cast, old_cast: Cast, dancer: Dancer) -> Bool {
-  old_cast.absent.has(dancer)
-    and cast.dancers == old_cast.dancers.filter(other => other != dancer)
-    and cast.absent == old_cast.absent.filter(other => other != dancer)
-}
-
-pub spec fn has_timings_of(steps: [TimedStep], wanted: [TimedStep]) -> Bool {
-  every step in wanted {
-    any other in steps { other.timing == step.timing and other.index == step.index }
-  }
-}
-
-// There's only one way to put the same steps in order.
-pub proof fn same_steps_line_up(steps: [TimedStep], old_steps: [TimedStep]) {
-  require in_dance_order(steps), in_dance_order(old_steps)
-  require has_timings_of(steps, old_steps), has_timings_of(old_steps, steps)
-
-  claim are_timed_alike(steps, old_steps)
-
-  if steps.last() is some(last) and old_steps.last() is some(old_last) {
-    // Each list has the other's last step, and has nothing after its own.
-    prove last.timing == old_last.timing and last.index == old_last.index
-    same_steps_line_up(steps[..steps.size - 1], old_steps[..old_steps.size - 1])
   }
 }
 
