@@ -152,69 +152,31 @@ export fn Book.add_dancer(edit self, dancer: Dancer) -> Break? fails CastError {
 // their steps are passed on or deleted, as if they alone were absent. Either way, it's refused
 // while the piece has a break, since their part could then be lost.
 export fn Book.remove_dancer(edit self, dancer: Dancer) -> Break? fails CastError {
-  spec was_absent = (old self).absent().has(dancer)
-  spec passes_on = was_absent and (old self).ranks_closed()
+  spec before = old self
+  spec was_absent = before.absent().has(dancer)
 
-  claim if succeeds { result == @first_break() }
-  claim succeeds
-    == ((old self).dancers().has(dancer)
-      and not (was_absent and (old self).first_break() is not none))
-  claim (fails :broken(_)) == (was_absent and (old self).first_break() is not none)
-  claim if fails :broken(first) { first == (old self).first_break() }
-  claim if succeeds {
-    @dancers() == (old self).dancers().filter(other => other != dancer)
+  claim if not before.dancers().has(dancer) {
+    fails CastError.not_in_cast(dancer)
+  } else if was_absent and before.first_break() is some(first) {
+    fails CastError.broken(first)
+  } else {
+    succeeds and result == @first_break() and @is_without(before, dancer)
   }
 
-  claim if succeeds {
-    @absent() == (old self).absent().filter(other => other != dancer)
-  }
-
-  claim if not was_absent { @piece == old @piece }
-  claim if was_absent and not passes_on and succeeds { @piece.enters_without(old @piece, dancer) }
-
-  // The others were already dancing without an absent dancer, so nothing changes for them.
-  claim if was_absent and not passes_on {
-    model.dance_alike(@cast, @piece.schedule(), old @cast, (old @piece).schedule())
-  } by {
-    if succeeds {
-      model.removal_changes_nothing(@cast, @piece, old @cast, old @piece, dancer)
+  // The others were already dancing without an absent dancer, so nothing breaks and nobody moves.
+  claim if was_absent and succeeds { result is none and @has_groups_of(before) } by {
+    if @ranks_closed() {
+      removal_keeps_the_moves(self, before, dancer)
+      same_script_makes_same_groups(self, before)
+    } else {
+      model.removal_changes_nothing(@cast, @piece, before.cast, before.piece, dancer)
     }
-  }
-
-  // With ranks closed, the steps become what they'd be with that dancer alone absent.
-  claim if passes_on and succeeds {
-    @piece.is_rewrite_of(
-      old @piece,
-      model.danced_steps((old self).checked_cast(), [dancer], (old @piece).schedule()),
-    )
-  }
-
-  // With ranks closed or not, an absent dancer leaves no broken step behind, and nobody moves.
-  claim if was_absent and succeeds { result is none } by {
-    if passes_on { removal_keeps_the_moves(self, old self, dancer) }
-  }
-
-  claim every count: Int {
-    if was_absent
-        and succeeds
-        and @formation_at(count) returns after
-        and (old self).formation_at(count) returns before {
-      chains_of(after.groups) == chains_of(before.groups)
-    }
-  } by {
-    if passes_on and succeeds { removal_keeps_the_groups(self, old self, dancer, count) }
   }
 
   // With ranks closed, nobody else's sheet changes either.
-  claim every other in @dancers() {
-    if passes_on
-        and succeeds
-        and @cue_sheet(other) returns after
-        and (old self).cue_sheet(other) returns before {
-      after == before
-    }
-  } by {
-    if passes_on and succeeds { removal_keeps_the_sheets(self, old self, dancer, other) }
+  claim if was_absent and @ranks_closed() and succeeds { @has_sheets_of(before) } by {
+    removal_keeps_the_moves(self, before, dancer)
+    same_script_makes_same_sheets(self, before)
   }
 
   if @cast.absent.has(dancer) {
@@ -228,6 +190,38 @@ export fn Book.remove_dancer(edit self, dancer: Dancer) -> Break? fails CastErro
 
   @cast.remove(dancer)
   @first_break()
+}
+
+// Whether this is the earlier book less one dancer, with its steps as their removal leaves them.
+spec fn Book.is_without(self, earlier: Book, dancer: Dancer) -> Bool {
+  @dancers() == earlier.dancers().filter(other => other != dancer)
+    and @absent() == earlier.absent().filter(other => other != dancer)
+    and if not earlier.absent().has(dancer) {
+      @piece == earlier.piece
+    } else if earlier.ranks_closed() {
+      passed_on = model.danced_steps(earlier.checked_cast(), [dancer], earlier.piece.schedule())
+      @piece.is_rewrite_of(earlier.piece, passed_on)
+    } else {
+      @piece.enters_without(earlier.piece, dancer)
+    }
+}
+
+// Whether the groups are the same on each count that has a formation in both books.
+spec fn Book.has_groups_of(self, earlier: Book) -> Bool {
+  every count: Int {
+    if @formation_at(count) returns after and earlier.formation_at(count) returns before {
+      chains_of(after.groups) == chains_of(before.groups)
+    }
+  }
+}
+
+// Whether each dancer who is in both books has the same cue sheet in each.
+spec fn Book.has_sheets_of(self, earlier: Book) -> Bool {
+  every dancer in @dancers() {
+    if @cue_sheet(dancer) returns after and earlier.cue_sheet(dancer) returns before {
+      after == before
+    }
+  }
 }
 
 // Keeps a dancer offstage for the whole piece. Entrances close up around them, and unless ranks are

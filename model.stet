@@ -44,20 +44,6 @@ pub spec fn broken_steps(cast: Cast, steps: [TimedStep]) -> List<TimedStep> {
   if is_broken { broken_steps(cast, earlier) + [last] } else { broken_steps(cast, earlier) }
 }
 
-// Whether two casts, each with its own steps, make the same groups on every count, and have their
-// breaks at the same points in the piece.
-pub spec fn dance_alike(
-  cast: Cast,
-  steps: [TimedStep],
-  other_cast: Cast,
-  other_steps: [TimedStep],
-) -> Bool {
-  are_timed_alike(broken_steps(cast, steps), broken_steps(other_cast, other_steps))
-    and every count: Int {
-      after_steps(cast, up_to(steps, count)) == after_steps(other_cast, up_to(other_steps, count))
-    }
-}
-
 // The moves on this count that change a dancer's place, in order.
 pub spec fn moves_for(cast: Cast, steps: [TimedStep], dancer: Dancer, count: Int) -> List<Move> {
   last = steps.last() else return []

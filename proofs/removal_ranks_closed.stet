@@ -2,16 +2,6 @@
 
 part of dabke
 
-// Whether the first book is the second one, which works, with an absent dancer's steps passed on.
-spec fn has_passed_on(now: Book, earlier: Book, dancer: Dancer) -> Bool {
-  (full, steps) = (earlier.cast.in_full(), earlier.piece.schedule())
-  now.ranks_closed()
-    and earlier.ranks_closed()
-    and model.is_removal(now.cast, earlier.cast, dancer)
-    and model.broken_steps(full, steps).is_empty()
-    and now.piece.is_rewrite_of(earlier.piece, model.danced_steps(full, [dancer], steps))
-}
-
 proof fn removal_keeps_the_moves(now: Book, earlier: Book, dancer: Dancer) {
   spec full = earlier.cast.in_full()
   spec reduced = now.cast.in_full()
@@ -44,13 +34,24 @@ proof fn removal_keeps_the_moves(now: Book, earlier: Book, dancer: Dancer) {
   model.danced_steps_name_no_absentee(full, earlier.absent(), written)
 }
 
-proof fn removal_keeps_the_groups(now: Book, earlier: Book, dancer: Dancer, count: Int) {
-  require has_passed_on(now, earlier, dancer)
+// Whether those present are given the same moves in both books.
+spec fn have_same_script(now: Book, earlier: Book) -> Bool {
+  if now.script() returns after and earlier.script() returns before {
+    model.are_same_moves(after.steps, before.steps)
+      and model.casts_agree(now.cast, earlier.cast, before.steps)
+  }
+}
 
-  claim if now.formation_at(count) returns after and earlier.formation_at(count) returns before {
-    chains_of(after.groups) == chains_of(before.groups)
+proof fn same_script_makes_same_groups(now: Book, earlier: Book) {
+  require have_same_script(now, earlier)
+
+  claim now.has_groups_of(earlier)
+
+  prove every count: Int {
+    if now.formation_at(count) returns after and earlier.formation_at(count) returns before {
+      chains_of(after.groups) == chains_of(before.groups)
+    }
   } by {
-    removal_keeps_the_moves(now, earlier, dancer)
     model.same_moves_up_to(
       now.cast,
       now.script().steps,
@@ -61,23 +62,27 @@ proof fn removal_keeps_the_groups(now: Book, earlier: Book, dancer: Dancer, coun
   }
 }
 
-proof fn removal_keeps_the_sheets(now: Book, earlier: Book, dancer: Dancer, other: Dancer) {
-  require has_passed_on(now, earlier, dancer)
+proof fn same_script_makes_same_sheets(now: Book, earlier: Book) {
+  require now.first_break() is none, earlier.first_break() is none
+  require have_same_script(now, earlier)
 
-  claim if now.cue_sheet(other) returns after and earlier.cue_sheet(other) returns before {
-    after == before
-  }
+  claim now.has_sheets_of(earlier)
 
-  if now.cue_sheet(other) returns after and earlier.cue_sheet(other) returns before {
-    removal_keeps_the_moves(now, earlier, dancer)
-    cues.same_moves_make_same_sheet(
-      after,
-      now.cast,
-      now.script().steps,
-      before,
-      earlier.cast,
-      earlier.script().steps,
-      other,
-    )
+  prove every other in now.dancers() {
+    if now.cue_sheet(other) returns after and earlier.cue_sheet(other) returns before {
+      after == before
+    }
+  } by {
+    if now.cue_sheet(other) returns after and earlier.cue_sheet(other) returns before {
+      cues.same_moves_make_same_sheet(
+        after,
+        now.cast,
+        now.script().steps,
+        before,
+        earlier.cast,
+        earlier.script().steps,
+        other,
+      )
+    }
   }
 }

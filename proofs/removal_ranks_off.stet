@@ -10,11 +10,16 @@ pub proof fn removal_changes_nothing(
   earlier: Piece,
   dancer: Dancer,
 ) {
+  spec steps = now.schedule()
+  spec old_steps = earlier.schedule()
+
   require is_removal(cast, old_cast, dancer), now.enters_without(earlier, dancer)
+  require broken_steps(old_cast, old_steps).is_empty()
 
-  claim dance_alike(cast, now.schedule(), old_cast, earlier.schedule())
-
-  (steps, old_steps) = (now.schedule(), earlier.schedule())
+  claim broken_steps(cast, steps).is_empty()
+  claim every count: Int {
+    after_steps(cast, up_to(steps, count)) == after_steps(old_cast, up_to(old_steps, count))
+  }
 
   prove every step in old_steps { lists_step(steps, step.timing.phrase, step.index) }
   prove every step in steps { lists_step(old_steps, step.timing.phrase, step.index) }
@@ -48,7 +53,7 @@ proof fn steps_ignore_removal(
   require every at, step in steps { is_move_without(step.action, old_steps[at].action, dancer) }
 
   claim after_steps(cast, steps) == after_steps(old_cast, old_steps)
-  claim are_timed_alike(broken_steps(cast, steps), broken_steps(old_cast, old_steps))
+  claim if broken_steps(old_cast, old_steps).is_empty() { broken_steps(cast, steps).is_empty() }
 
   if steps.size > 0 {
     last = steps.size - 1
