@@ -1,5 +1,5 @@
 // The dance in plain terms, for claims to compare the library with. None of this is built, and it
-// has to stay apart from the code that it judges, so that one slip can't change both.
+// has to stay apart from the code that it judges, so that one mistake can't change both.
 
 part proofs/absence, proofs/chains, proofs/passing_on, proofs/ranks
 part proofs/removal_ranks_off, proofs/schedules
@@ -119,7 +119,7 @@ pub spec fn after_solo(chains: [Chain], dancer: Dancer) -> List<Chain>? {
 }
 
 // Those of these dancers who are present, in order.
-pub spec fn others(dancers: [Dancer], absent: [Dancer]) -> List<Dancer> {
+pub spec fn those_present(dancers: [Dancer], absent: [Dancer]) -> List<Dancer> {
   dancers.filter(dancer => not absent.has(dancer))
 }
 
@@ -149,7 +149,7 @@ pub spec fn has_closed_ranks(few: [Chain], many: [Chain], absent: [Dancer]) -> B
 }
 
 spec fn closed_up(chain: Chain, absent: [Dancer]) -> Chain {
-  dancers = others(chain.dancers, absent)
+  dancers = those_present(chain.dancers, absent)
   Chain { is_circle: chain.is_circle and dancers.size > 1, dancers }
 }
 
@@ -169,7 +169,7 @@ pub spec fn danced_move(chains: [Chain], absent: [Dancer], move: Move) -> Move? 
 
   match move {
     :enter(dancers) => {
-      present = others(dancers, absent)
+      present = those_present(dancers, absent)
       if present.size > 0 { :enter(present) } else { none }
     }
     :exit(dancer) => {
@@ -179,7 +179,8 @@ pub spec fn danced_move(chains: [Chain], absent: [Dancer], move: Move) -> Move? 
     :split(dancer) => {
       chain = try chain_of(chains, dancer)
       at = try chain.dancers.find(dancer)
-      (ahead, behind) = (others(chain.dancers[..at], absent), others(chain.dancers[at..], absent))
+      (ahead, behind) =
+        (those_present(chain.dancers[..at], absent), those_present(chain.dancers[at..], absent))
       if chain.is_circle {
         if ahead.size + behind.size > 1 { :split((behind + ahead)[0]) } else { none }
       } else {
@@ -219,7 +220,7 @@ pub spec fn names_fit(chains: [Chain]) -> Bool {
 // Those who are present in the dancer's chain, leader first.
 spec fn present_with(chains: [Chain], absent: [Dancer], dancer: Dancer) -> List<Dancer> {
   chain = chain_of(chains, dancer) else return []
-  others(chain.dancers, absent)
+  those_present(chain.dancers, absent)
 }
 
 // A Place, as a proof can hold it.

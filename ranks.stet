@@ -2,7 +2,7 @@
 
 import ./cast { Cast, Dancer }
 import ./group { Group }
-import ./model { after_steps, others }
+import ./model { after_steps, those_present }
 import ./piece { TimedStep }
 import ./rehearsal
 import ./stage { Move, Stage }
@@ -86,7 +86,7 @@ fn danced_move(stage: Stage, absent: Set<Dancer>, move: Move) -> Move? {
   match move {
     :enter(dancers) => {
       present = dancers.filter(dancer => not absent.has(dancer))
-      prove present == others(dancers, absent.keys())
+      prove present == those_present(dancers, absent.keys())
       if present.is_empty() { none } else { :enter(present) }
     }
     :exit(dancer) => {
@@ -122,8 +122,8 @@ fn leader_after_split(group: Group, at: Size, absent: Set<Dancer>) -> Dancer? {
   require at < group.dancers.size
   proved require every dancer in group.dancers { group.dancers.count_of(dancer) == 1 }
 
-  spec front = others(group.dancers[..at], absent.keys())
-  spec back = others(group.dancers[at..], absent.keys())
+  spec front = those_present(group.dancers[..at], absent.keys())
+  spec back = those_present(group.dancers[at..], absent.keys())
   claim result
     == if group.shape == :circle {
       if front.size + back.size > 1 { (back + front).first() } else { none }
@@ -142,13 +142,13 @@ fn leader_after_split(group: Group, at: Size, absent: Set<Dancer>) -> Dancer? {
 }
 
 fn first_present(dancers: [Dancer], absent: Set<Dancer>) -> Dancer? {
-  claim result == others(dancers, absent.keys()).first()
+  claim result == those_present(dancers, absent.keys()).first()
 
   dancers.first_where(dancer => not absent.has(dancer))
 }
 
 fn last_present(dancers: [Dancer], absent: Set<Dancer>) -> Dancer? {
-  claim result == others(dancers, absent.keys()).last()
+  claim result == those_present(dancers, absent.keys()).last()
 
   dancers.last_where(dancer => not absent.has(dancer))
 }
@@ -156,7 +156,7 @@ fn last_present(dancers: [Dancer], absent: Set<Dancer>) -> Dancer? {
 // Whether anyone else in the dancer's group is present.
 fn has_company(dancer: Dancer, group: Group, absent: Set<Dancer>) -> Bool {
   claim if group.dancers.count_of(dancer) == 1 and not absent.has(dancer) {
-    result == (others(group.dancers, absent.keys()).size > 1)
+    result == (those_present(group.dancers, absent.keys()).size > 1)
   }
 
   group.dancers.any(other => other != dancer and not absent.has(other))

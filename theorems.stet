@@ -12,7 +12,7 @@ pub proof fn absences_keep_order(full: Book, short: Book, count: Int) {
     after.groups.map(group => group.dancers)
       == before.groups.map(group => group.dancers.filter(dancer => not short.absent().has(dancer)))
   } by {
-    model.steps_close_up(full.cast, short.cast, model.up_to(full.piece.schedule(), count))
+    model.steps_keep_order(full.cast, short.cast, model.up_to(full.piece.schedule(), count))
   }
 }
 
@@ -63,7 +63,7 @@ pub proof fn cues_lead_to_places(book: Book, count: Int) {
 }
 
 // That's so even if a phrase's sheet is all that I have.
-pub proof fn a_slip_is_enough(book: Book, number: Size, at: Size, count: Int) {
+pub proof fn a_phrase_sheet_is_enough(book: Book, number: Size, at: Size, count: Int) {
   require number < book.dancers().size, at < book.phrases().size
   require book.piece.counts_before(at) < count <= book.piece.counts_before(at + 1)
 

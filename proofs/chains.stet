@@ -63,7 +63,7 @@ spec fn is_formed(chain: Chain, chains: [Chain]) -> Bool {
 }
 
 proof fn entrance_effect(cast: Cast, chains: [Chain], dancers: [Dancer]) {
-  spec present = others(dancers, cast.absent)
+  spec present = those_present(dancers, cast.absent)
   claim if after_entrance(cast, chains, dancers) is some(after) {
     moves_only(present, chains, after) and is_formed(line(present), after)
   }

@@ -141,7 +141,7 @@ proof fn cue_is_on_both(
   cues: [Cue],
   cast: Cast,
   steps: [TimedStep],
-  others: [Cue],
+  other_cues: [Cue],
   other_cast: Cast,
   other_steps: [TimedStep],
   dancer: Dancer,
@@ -150,18 +150,18 @@ proof fn cue_is_on_both(
   spec count = cue.timing.count
 
   require cues.has(cue), model.are_same_moves(steps, other_steps), in_dance_order(steps)
-  require are_in_order(cues, steps), are_in_order(others, other_steps)
+  require are_in_order(cues, steps), are_in_order(other_cues, other_steps)
   require are_right_on(cues, cast, steps, dancer, count),
-    are_right_on(others, other_cast, other_steps, dancer, count)
+    are_right_on(other_cues, other_cast, other_steps, dancer, count)
   require moves_for(cast, steps, dancer, count) == moves_for(other_cast, other_steps, dancer, count)
   require after_steps(cast, up_to(steps, count))
     == after_steps(other_cast, up_to(other_steps, count))
 
-  claim others.has(cue)
+  claim other_cues.has(cue)
 
   cue_is_latest(cues, cue)
-  latest_is_a_cue(others, count)
-  if latest(others, count) is some(twin) {
+  latest_is_a_cue(other_cues, count)
+  if latest(other_cues, count) is some(twin) {
     prove any step in steps { step.timing == twin.timing }
     prove any step in steps { step.timing == cue.timing }
     prove twin.timing == cue.timing
@@ -189,15 +189,15 @@ pub proof fn latest_is_a_cue(cues: [Cue], count: Int) {
 }
 
 // There's only one way to put the same cues in order.
-proof fn same_cues_line_up(cues: [Cue], others: [Cue]) {
-  require have_rising_counts(cues), have_rising_counts(others)
-  require every cue in cues { others.has(cue) }
-  require every cue in others { cues.has(cue) }
+proof fn same_cues_line_up(cues: [Cue], other_cues: [Cue]) {
+  require have_rising_counts(cues), have_rising_counts(other_cues)
+  require every cue in cues { other_cues.has(cue) }
+  require every cue in other_cues { cues.has(cue) }
 
-  claim cues == others
+  claim cues == other_cues
 
-  if cues.last() is some(last) and others.last() is some(other_last) {
-    same_cues_line_up(cues[..cues.size - 1], others[..others.size - 1])
+  if cues.last() is some(last) and other_cues.last() is some(other_last) {
+    same_cues_line_up(cues[..cues.size - 1], other_cues[..other_cues.size - 1])
   }
 }
 

@@ -43,13 +43,13 @@ pub proof fn steps_pass_on_twice(
   }
 }
 
-proof fn others_twice(dancers: [Dancer], gone: [Dancer], rest: [Dancer], absent: [Dancer]) {
+proof fn absences_add_up(dancers: [Dancer], gone: [Dancer], rest: [Dancer], absent: [Dancer]) {
   require are_parts_of(gone, rest, absent)
 
-  claim others(others(dancers, gone), rest) == others(dancers, absent)
+  claim those_present(those_present(dancers, gone), rest) == those_present(dancers, absent)
 
   if dancers.size > 0 {
-    others_twice(dancers[..dancers.size - 1], gone, rest, absent)
+    absences_add_up(dancers[..dancers.size - 1], gone, rest, absent)
   }
 }
 
@@ -70,7 +70,7 @@ proof fn move_passes_on_twice(
     == if once is some(passed) { danced_move(few, rest, passed) } else { none }
 
   match move {
-    :enter(dancers) => others_twice(dancers, gone, rest, absent)
+    :enter(dancers) => absences_add_up(dancers, gone, rest, absent)
     :exit(dancer) | :circle(dancer) | :solo(dancer) =>
       company_passes_on(many, few, gone, rest, absent, dancer)
     :join(tail, leader) => {
@@ -79,7 +79,8 @@ proof fn move_passes_on_twice(
     }
     :split(dancer) => {
       if chain_of(many, dancer) is some(chain) and chain.dancers.find(dancer) is some(at) {
-        (ahead, behind) = (others(chain.dancers[..at], gone), others(chain.dancers[at..], gone))
+        (ahead, behind) =
+          (those_present(chain.dancers[..at], gone), those_present(chain.dancers[at..], gone))
         if once is some(:split(leader)) {
           cut = if behind.size > 0 { ahead.size } else { 0 }
           chain_closes_up(few, many, gone, dancer)
@@ -106,12 +107,15 @@ proof fn company_passes_on(
   require are_in_step(few, many, gone), are_parts_of(gone, rest, absent)
 
   spec staying = present_with(many, gone, dancer)
-  claim others(staying, rest) == present_with(many, absent, dancer)
-  claim every other in staying { present_with(few, rest, other) == others(staying, rest) }
+  claim those_present(staying, rest) == present_with(many, absent, dancer)
+  claim every other in staying {
+    present_with(few, rest, other) == those_present(staying, rest)
+  }
+
   claim chain_of(many, dancer) is none or gone.has(dancer) or staying.has(dancer)
 
   chain_closes_up(few, many, gone, dancer)
-  if chain_of(many, dancer) is some(chain) { others_twice(chain.dancers, gone, rest, absent) }
+  if chain_of(many, dancer) is some(chain) { absences_add_up(chain.dancers, gone, rest, absent) }
 }
 
 // Whether the two casts are alike for everyone whom these steps name.
@@ -141,7 +145,7 @@ pub proof fn same_moves_lead_alike(
     last = steps.size - 1
     same_moves_lead_alike(cast, steps[..last], other_cast, other_steps[..last])
     if other_steps[last].action is :enter(dancers) {
-      prove others(dancers, cast.absent) == others(dancers, other_cast.absent)
+      prove those_present(dancers, cast.absent) == those_present(dancers, other_cast.absent)
     }
   }
 }

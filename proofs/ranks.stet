@@ -83,11 +83,11 @@ proof fn entrance_stays_in_step(
 
   :enter(dancers) = move else return
   if after_entrance(full, many, dancers) is not none {
-    present = others(dancers, absent)
-    prove others(dancers, full.absent) == dancers
+    present = those_present(dancers, absent)
+    prove those_present(dancers, full.absent) == dancers
     prove every dancer in present { dancers.has(dancer) and not absent.has(dancer) }
     prove every dancer in present { short.dancers.has(dancer) and not short.absent.has(dancer) }
-    prove others(present, short.absent) == present
+    prove those_present(present, short.absent) == present
 
     prove if present.size > 0 { after_entrance(short, few, present) is not none }
     entrance_effect(full, many, dancers)
@@ -131,11 +131,12 @@ proof fn split_stays_in_step(
   if after_split(many, dancer) is some(after)
       and chain_of(many, dancer) is some(chain)
       and chain.dancers.find(dancer) is some(at) {
-    (ahead, behind) = (others(chain.dancers[..at], absent), others(chain.dancers[at..], absent))
+    (ahead, behind) =
+      (those_present(chain.dancers[..at], absent), those_present(chain.dancers[at..], absent))
     chain_closes_up(few, many, absent, dancer)
     split_effect(many, dancer)
     prove closed_up(chain, absent).dancers == ahead + behind
-    prove others(chain.dancers[at..] + chain.dancers[..at], absent) == behind + ahead
+    prove those_present(chain.dancers[at..] + chain.dancers[..at], absent) == behind + ahead
     prove every other in chain.dancers {
       chain.dancers[..at].has(other) or chain.dancers[at..].has(other)
     }
@@ -188,11 +189,11 @@ proof fn join_stays_in_step(
   if after_join(many, tail, leader) is some(after)
       and chain_of(many, tail) is some(front)
       and chain_of(many, leader) is some(back) {
-    (ahead, behind) = (others(front.dancers, absent), others(back.dancers, absent))
+    (ahead, behind) = (those_present(front.dancers, absent), those_present(back.dancers, absent))
     chain_closes_up(few, many, absent, tail)
     chain_closes_up(few, many, absent, leader)
     join_effect(many, tail, leader)
-    prove others(front.dancers + back.dancers, absent) == ahead + behind
+    prove those_present(front.dancers + back.dancers, absent) == ahead + behind
     if ahead.last() is some(last) and behind.first() is some(first) {
       prove danced_move(many, absent, move) is some(:join(one, other))
         and one == last
@@ -246,11 +247,11 @@ proof fn solo_stays_in_step(
   if after_solo(many, dancer) is some(after)
       and chain_of(many, dancer) is some(chain)
       and chain.dancers.find(dancer) is some(at) {
-    (present, rest) = (others(chain.dancers, absent), chain.dancers.without(at))
+    (present, rest) = (those_present(chain.dancers, absent), chain.dancers.without(at))
     chain_closes_up(few, many, absent, dancer)
     solo_effect(many, dancer)
     if absent.has(dancer) {
-      prove others(rest, absent) == present
+      prove those_present(rest, absent) == present
       prove has_closed_ranks(few, after, absent)
     } else {
       same_sides(chain.dancers, absent, dancer)
@@ -345,25 +346,32 @@ pub proof fn same_absences(chains: [Chain], absent: [Dancer], listed: [Dancer], 
   claim danced_move(chains, absent, move) == danced_move(chains, listed, move)
 
   match move {
-    :enter(dancers) => same_others(dancers, absent, listed)
+    :enter(dancers) => same_dancers_are_present(dancers, absent, listed)
     :join(tail, leader) => {
-      if chain_of(chains, tail) is some(chain) { same_others(chain.dancers, absent, listed) }
-      if chain_of(chains, leader) is some(chain) { same_others(chain.dancers, absent, listed) }
+      if chain_of(chains, tail) is some(chain) {
+        same_dancers_are_present(chain.dancers, absent, listed)
+      }
+
+      if chain_of(chains, leader) is some(chain) {
+        same_dancers_are_present(chain.dancers, absent, listed)
+      }
     }
     :split(dancer) => {
       if chain_of(chains, dancer) is some(chain) and chain.dancers.find(dancer) is some(at) {
-        same_others(chain.dancers[..at], absent, listed)
-        same_others(chain.dancers[at..], absent, listed)
+        same_dancers_are_present(chain.dancers[..at], absent, listed)
+        same_dancers_are_present(chain.dancers[at..], absent, listed)
       }
     }
     :exit(dancer) | :circle(dancer) | :solo(dancer) => {
-      if chain_of(chains, dancer) is some(chain) { same_others(chain.dancers, absent, listed) }
+      if chain_of(chains, dancer) is some(chain) {
+        same_dancers_are_present(chain.dancers, absent, listed)
+      }
     }
   }
 }
 
-proof fn same_others(dancers: [Dancer], absent: [Dancer], listed: [Dancer]) {
+proof fn same_dancers_are_present(dancers: [Dancer], absent: [Dancer], listed: [Dancer]) {
   require absent.all(dancer => listed.has(dancer)), listed.all(dancer => absent.has(dancer))
 
-  claim others(dancers, absent) == others(dancers, listed)
+  claim those_present(dancers, absent) == those_present(dancers, listed)
 }

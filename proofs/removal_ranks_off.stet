@@ -82,8 +82,8 @@ proof fn entrance_ignores_removal(
 proof fn same_dancers_enter(cast: Cast, old_cast: Cast, dancers: [Dancer], dancer: Dancer) {
   require is_removal(cast, old_cast, dancer)
 
-  claim others(dancers.filter(other => other != dancer), cast.absent)
-    == others(dancers, old_cast.absent)
+  claim those_present(dancers.filter(other => other != dancer), cast.absent)
+    == those_present(dancers, old_cast.absent)
 
   if dancers.size > 0 {
     same_dancers_enter(cast, old_cast, dancers[..dancers.size - 1], dancer)

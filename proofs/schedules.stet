@@ -3,16 +3,16 @@
 part of model
 
 // Whether these are the same written steps in the same order, whatever their moves.
-pub spec fn are_timed_alike(steps: [TimedStep], others: [TimedStep]) -> Bool {
-  steps.size == others.size and every at, step in steps {
-    step.timing == others[at].timing and step.index == others[at].index
+pub spec fn are_timed_alike(steps: [TimedStep], other_steps: [TimedStep]) -> Bool {
+  steps.size == other_steps.size and every at, step in steps {
+    step.timing == other_steps[at].timing and step.index == other_steps[at].index
   }
 }
 
 // Whether these are the same moves on the same counts, wherever their phrases list them.
-pub spec fn are_same_moves(steps: [TimedStep], others: [TimedStep]) -> Bool {
-  steps.size == others.size and every at, step in steps {
-    step.timing == others[at].timing and step.action == others[at].action
+pub spec fn are_same_moves(steps: [TimedStep], other_steps: [TimedStep]) -> Bool {
+  steps.size == other_steps.size and every at, step in steps {
+    step.timing == other_steps[at].timing and step.action == other_steps[at].action
   }
 }
 

@@ -71,9 +71,9 @@ test "names in the data stay as they're spelled" {
   book = arabic_piece()
   expect book.dancers() == [layla, omar, nour] and book.phrases() == [arabic_opening()]
 
-  (whole, slip) = (book.cue_sheet(omar), book.phrase_cue_sheet(omar, 0))
-  expect whole.dancer == omar and slip.dancer == omar and slip.phrase_name == opening_name
-  expect slip.cues == whole.cues and whole.cues.all(cue => cue.timing.phrase_name == opening_name)
+  (whole, sheet) = (book.cue_sheet(omar), book.phrase_cue_sheet(omar, 0))
+  expect whole.dancer == omar and sheet.dancer == omar and sheet.phrase_name == opening_name
+  expect sheet.cues == whole.cues and whole.cues.all(cue => cue.timing.phrase_name == opening_name)
   expect whole.cues.flat_map(cue => cue.actions)
     == [:enter([layla, omar]), :join(omar, nour), :circle(layla)]
 
