@@ -300,8 +300,7 @@ export fn Book.breaks(self) -> List<Break> {
 export fn Book.changes(self) -> List<Change> {
   claim if not @ranks_closed() { result.is_empty() }
   claim if @ranks_closed() {
-    result == ranks.fates(@checked_cast(), @absent(), @working_part().steps)
-      .filter(change => change.danced != change.step.action)
+    result == ranks.expected_changes(@checked_cast(), @absent(), @working_part().steps)
   }
 
   if not @is_closing_ranks { return [] }

@@ -7,7 +7,7 @@ import ./piece { TimedStep }
 import ./rehearsal
 import ./stage { Move, Stage }
 
-// A written step, and what those present do in its place.
+// A step that's danced otherwise than it's written, and what those present do in its place.
 pub data Change {
   step: TimedStep,
   // This is none if the step is left out.
@@ -21,45 +21,62 @@ pub Change is Shown {
   }
 }
 
+// What becomes of any written step: it's danced as written, as another move, or not at all.
+data Fate { step: TimedStep, danced: Move? }
+
 // The steps that are danced without these dancers, in place of ones that work for the full cast.
 pub fn as_danced(full: Cast, absent: [Dancer], steps: [TimedStep]) -> List<TimedStep> {
   claim result == model.danced_steps(full, absent, steps)
 
   proof fates_are_danced(full, absent, steps)
   walk_through(full, absent, steps)
-    .filter_map(change => change.danced.map(action => TimedStep { ..change.step, action }))
+    .filter_map(fate => fate.danced.map(action => TimedStep { ..fate.step, action }))
 }
 
 // Those of the steps that are then danced otherwise than they're written.
 pub fn changes(full: Cast, absent: [Dancer], steps: [TimedStep]) -> List<Change> {
-  claim result == fates(full, absent, steps).filter(change => change.danced != change.step.action)
+  claim result == expected_changes(full, absent, steps)
 
-  walk_through(full, absent, steps).filter(change => change.danced != change.step.action)
+  var found = List<Change>()
+  for fate in walk_through(full, absent, steps) {
+    if fate.danced != fate.step.action {
+      found.push(Change { step: fate.step, danced: fate.danced })
+    }
+  }
+
+  found
+}
+
+// The steps that the model alters or leaves out.
+pub spec fn expected_changes(full: Cast, absent: [Dancer], steps: [TimedStep]) -> List<Change> {
+  fates(full, absent, steps)
+    .filter(fate => fate.danced != fate.step.action)
+    .map(fate => Change { step: fate.step, danced: fate.danced })
 }
 
 // Each step, with the move that the model dances in its place.
-pub spec fn fates(full: Cast, absent: [Dancer], steps: [TimedStep]) -> List<Change> {
+spec fn fates(full: Cast, absent: [Dancer], steps: [TimedStep]) -> List<Fate> {
   step = steps.last() else return []
   earlier = steps[..steps.size - 1]
   proof model.steps_keep_sound(full, earlier)
   danced = model.danced_move(after_steps(full, earlier), absent, step.action)
-  fates(full, absent, earlier) + [Change { step, danced }]
+  fates(full, absent, earlier) + [Fate { step, danced }]
 }
 
 proof fn fates_are_danced(full: Cast, absent: [Dancer], steps: [TimedStep]) {
   claim model.danced_steps(full, absent, steps)
     == fates(full, absent, steps)
-      .filter_map(change => change.danced.map(action => TimedStep { ..change.step, action }))
+      .filter_map(fate => fate.danced.map(action => TimedStep { ..fate.step, action }))
 
   if steps.size > 0 { fates_are_danced(full, absent, steps[..steps.size - 1]) }
 }
 
 // What becomes of every step, even one that stays as it's written.
-fn walk_through(full: Cast, absent: [Dancer], steps: [TimedStep]) -> List<Change> {
+fn walk_through(full: Cast, absent: [Dancer], steps: [TimedStep]) -> List<Fate> {
   claim result == fates(full, absent, steps)
 
   missing = Set.of(absent)
-  var stage = Stage.new(full), found = List<Change>()
+  var stage = Stage.new(full), found = List<Fate>()
   for at, step in steps {
     invariant stage.cast == full and stage.chains() == after_steps(full, steps[..at])
 
@@ -68,7 +85,7 @@ fn walk_through(full: Cast, absent: [Dancer], steps: [TimedStep]) -> List<Change
       model.same_absences(stage.chains(), absent, missing.keys(), step.action)
     }
 
-    found.push(Change { step, danced: danced_move(stage, missing, step.action) })
+    found.push(Fate { step, danced: danced_move(stage, missing, step.action) })
     _ = rehearsal.attempt(edit stage, step)
   }
 
