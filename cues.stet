@@ -53,28 +53,30 @@ pub Cue is Shown {
 
 pub CueSheet is Shown {
   fn text(self) -> Text {
-    sheet_text(printed(@dancer), none, @cues, @stops_at, @cues.is_empty())
+    var text = "Cues for {printed(@dancer)}"
+    for cue in @cues { text.add("\n  {cue}") }
+    if last_line(@stops_at, @never_enters()) is some(line) { text.add("\n  {line}") }
+    text
   }
 }
+
+// A dancer's first cue would be their entrance.
+fn CueSheet.never_enters(self) -> Bool { @cues.is_empty() }
 
 pub PhraseCueSheet is Shown {
   fn text(self) -> Text {
-    title = "{printed(@dancer)} in {printed(@phrase_name)}"
-    sheet_text(title, @start, @cues, @stops_at, @sits_out)
+    var text = "Cues for {printed(@dancer)} in {printed(@phrase_name)}"
+    if @start is some(place) { text.add("\n  start: {place}") }
+    for cue in @cues { text.add("\n  {cue}") }
+    if last_line(@stops_at, @sits_out) is some(line) { text.add("\n  {line}") }
+    text
   }
 }
 
-fn sheet_text(title: Str, start: Place?, cues: [Cue], stops_at: Break?, sits_out: Bool) -> Text {
-  var text = "Cues for {title}"
-  if start is some(place) { text.add("\n  start: {place}") }
-  for cue in cues { text.add("\n  {cue}") }
-  if stops_at is some(first) {
-    text.add("\n  STOP at {first}")
-  } else if sits_out {
-    text.add("\n  offstage throughout")
-  }
-
-  text
+// What a printed sheet says after its cues, if anything.
+fn last_line(stops_at: Break?, stays_offstage: Bool) -> Text? {
+  if stops_at is some(first) { return "STOP at {first}" }
+  if stays_offstage { "offstage throughout" } else { none }
 }
 
 // Where a dancer is on a count, going only by their cues.
@@ -207,8 +209,10 @@ pub fn CueSheet.cut_to(self, span: Span) -> PhraseCueSheet {
       and follow(@cues, @dancer, span.first - 1).role == :offstage)
 
   cues = @cues.filter(cue => span.first <= cue.timing.count <= span.last)
-  stops = @stops_at is some(first) and first.step.timing.count <= span.last
-  start = @place_before(span.first)
+  stops = @has_stopped_by(span.last)
+
+  // This is the count before the phrase, so a break on the phrase's first count leaves its start.
+  start = @place_on(span.first - 1)
   sits_out = cues.is_empty() and start is none and not stops
   PhraseCueSheet {
     dancer: @dancer,
@@ -221,19 +225,24 @@ pub fn CueSheet.cut_to(self, span: Span) -> PhraseCueSheet {
   }
 }
 
-// The dancer's place just before a count, or none if they're offstage or the sheet has stopped.
-fn CueSheet.place_before(self, count: Int) -> Place? {
-  spec place = follow(@cues, @dancer, count - 1)
+// Whether the piece breaks on this count or an earlier one.
+fn CueSheet.has_stopped_by(self, count: Int) -> Bool {
+  @stops_at is some(first) and first.step.timing.count <= count
+}
 
-  claim if is_before(count - 1, @stops_at) and place.role != :offstage {
+// The dancer's place on a count, or none if they're offstage or the sheet has stopped.
+fn CueSheet.place_on(self, count: Int) -> Place? {
+  spec place = follow(@cues, @dancer, count)
+
+  claim if is_before(count, @stops_at) and place.role != :offstage {
     result == place
   } else {
     result is none
   } by {
-    latest_is_last_before(@cues, count)
+    latest_is_last_so_far(@cues, count)
   }
 
-  if @stops_at is some(first) and first.step.timing.count < count { return none }
-  previous = try @cues.last_where(cue => cue.timing.count < count)
-  if previous.place.role == :offstage { none } else { previous.place }
+  if @has_stopped_by(count) { return none }
+  current = try @cues.last_where(cue => cue.timing.count <= count)
+  if current.place.role == :offstage { none } else { current.place }
 }

@@ -40,7 +40,7 @@ pub Timing is Shown {
 pub data TimedStep { timing: Timing, index: Size, action: Move }
 
 // Where a phrase lies in the piece: its index and name, and its first and last counts.
-pub data Span { phrase: Size, phrase_name: Text, first: Int, last: Int } where first <= last
+pub data Span { phrase: Size, phrase_name: Text, first: Int, last: Int } where 1 <= first <= last
 
 // Why a phrase's index, or an edit to the phrases, was refused.
 pub type PieceError =

@@ -201,10 +201,10 @@ proof fn same_cues_line_up(cues: [Cue], other_cues: [Cue]) {
   }
 }
 
-proof fn latest_is_last_before(cues: [Cue], count: Int) {
-  claim latest(cues, count - 1) == cues.last_where(cue => cue.timing.count < count)
+proof fn latest_is_last_so_far(cues: [Cue], count: Int) {
+  claim latest(cues, count) == cues.last_where(cue => cue.timing.count <= count)
 
-  if cues.size > 0 { latest_is_last_before(cues[..cues.size - 1], count) }
+  if cues.size > 0 { latest_is_last_so_far(cues[..cues.size - 1], count) }
 }
 
 // A dancer stays where they are until their next cue.
