@@ -123,16 +123,6 @@ pub proof fn sitting_out_is_being_offstage(book: Book, number: Size, at: Size, c
       == (places[number].role == :offstage and sheet.cues.is_empty() and sheet.stops_at is none)
   }
 
-  dancer = book.dancers()[number]
-  if book.phrase_cue_sheet(dancer, at) returns sheet
-      and book.places_at(count) returns places
-      and book.cue_sheet(dancer) returns whole
-      and sheet.cues.is_empty() {
-    cues_lead_to_places(book, count)
-    prove places[number].dancer == dancer
-
-    // The whole sheet leads to this place, and hasn't moved the dancer since the phrase began.
-    prove cues.follow(whole.cues, dancer, count) == places[number]
-    cues.no_cue_is_no_move(whole.cues, dancer, book.piece.counts_before(at), count)
-  }
+  // With no cue, the sheet leaves the dancer at its start, or offstage if it has none.
+  a_phrase_sheet_is_enough(book, number, at, count)
 }

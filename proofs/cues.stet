@@ -207,17 +207,6 @@ proof fn latest_is_last_so_far(cues: [Cue], count: Int) {
   if cues.size > 0 { latest_is_last_so_far(cues[..cues.size - 1], count) }
 }
 
-// A dancer stays where they are until their next cue.
-pub proof fn no_cue_is_no_move(cues: [Cue], dancer: Dancer, count: Int, later: Int) {
-  require count <= later, every cue in cues { not (count < cue.timing.count <= later) }
-
-  claim follow(cues, dancer, later) == follow(cues, dancer, count)
-
-  if cues.size > 0 {
-    no_cue_is_no_move(cues[..cues.size - 1], dancer, count, later)
-  }
-}
-
 // The latest cue on a count of a phrase is one of its own, or else the last one before it.
 proof fn latest_is_in_span_or_before(cues: [Cue], span: Span, count: Int) {
   require have_rising_counts(cues), span.first <= count <= span.last
