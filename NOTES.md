@@ -20,7 +20,6 @@ None.
 README.md gives the rest.
 
 ### Dancers and phrases
-- Everyone starts offstage, and the formation on a count is the one after all of that count's steps.
 - A trailing space, or أ typed as two characters, makes a different name.
 - Phrases may share a name.
 - Everyone in a line faces the same way, with the leader at its right end, so a left hand never holds a left hand.
@@ -28,7 +27,7 @@ README.md gives the rest.
 - A circle keeps its leader. If they step out, the dancer behind them leads.
 
 ### Breaks
-- A step that names someone outside the cast is kept, and breaks, even if it's an entrance. So removing a dancer who is present breaks all their steps, and `add_dancer` mends them.
+- A step that names someone outside the cast is kept, and breaks, even if it's an entrance.
 - A step that would change nothing breaks, such as a split at a line's leader, or a solo by a soloist.
 - A join of one line's two ends breaks, so that an edit never turns a join into a circle unnoticed.
 - An edit that changes later formations, but breaks no step, gives no warning.
@@ -38,7 +37,7 @@ README.md gives the rest.
 - With close ranks off, an entrance breaks if all its dancers are absent. Otherwise a cue quotes it as written, absent dancers and all, and then gives the real neighbors.
 - With ranks closed, a break's reason may name an absent dancer, and a step may be left out though it names only those who are present.
 - With ranks closed, steps that make room for an absent dancer are still danced, even if they undo each other, and they stay when that dancer is removed.
-- A formation lists its groups in the order that the steps as danced leave them. That order says nothing about where they stand, and removing an absent dancer doesn't change it.
+- A formation lists its groups in the order that the steps as danced leave them, which with ranks closed may not be the full cast's. That order says nothing about where they stand, and removing an absent dancer doesn't change it.
 
 ### Cue sheets
 - A dancer gets a cue when a step changes their hands, their leader, their number in the group or its shape.

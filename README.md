@@ -1,16 +1,19 @@
 # Dabke Line Formation Book
 
-A library for Rust that tracks who holds whose hand through a dabke piece, and shows which steps
-break when a dancer or a phrase changes.
+In dabke, dancers join hands in a line behind a leader, and a stage piece may split and rejoin those
+lines many times. This library lets a Rust program write such a piece down, and see which later steps
+break when a dancer is absent or a phrase changes.
 
-Your program keeps the music and the drawing. The library gives everyone's neighbors on any count,
-personal cue sheets, and the first step that no longer works.
+Your program keeps the music and the drawing. The library works out who holds whose hand on any
+count, gives each dancer a cue sheet, and finds the first step that no longer works.
 
-## Using it
-Build the crate, and add `stet_dabke = { path = "dist/rust" }` to your dependencies, with the path
-from your own crate:
+## Getting started
+Build the crate from this folder:
 
     stet release --lib rust dabke.stet -o dist/rust
+
+Add `stet_dabke = { path = "dist/rust" }` to your dependencies, with the path from your own crate.
+This program writes a short piece, finds what Rami's absence breaks, and gives his part to Nour:
 
 ```rust
 use stet_dabke::{Book, Move, Phrase, Step};
@@ -36,6 +39,9 @@ fn main() -> Result<(), Box<dyn std::error::Error>> {
     Ok(())
 }
 ```
+
+It prints the broken step, and then Nour's cue sheet:
+
 ```text
 count 5 (Opening, 5): Rami splits off and leads, but Rami is absent
 Cues for Nour
@@ -45,13 +51,35 @@ Cues for Nour
     leading the line, left hand to Salma
 ```
 
-hosts/rust is a small caller that rehearses a longer piece. Its arguments name who is absent.
-With `--close-ranks` first, it closes ranks and prints the list of changes before the formations:
+Once the crate is built, you can also run the small caller in hosts/rust, which rehearses a longer
+piece. Its arguments name who is absent. With `--close-ranks` first, the others take over their steps,
+and it prints those changes before the formations:
 
     cargo run --manifest-path hosts/rust/Cargo.toml -- Salma
     cargo run --manifest-path hosts/rust/Cargo.toml -- --close-ranks Rami Yusuf
 
-## Moves
+## The book and its calls
+A `Book` holds a cast of dancers and one piece. The piece is a list of phrases, each of which lasts
+some counts, and a step is a move on one of those counts. Counts start at 1, and indexes at 0.
+
+Everyone starts offstage. The formation on a count is the lines, circles and solos that are on stage
+after all of that count's steps.
+
+| To | Call |
+|-|-|
+| Edit the piece | `add_phrase`, `insert_phrase`, `replace_phrase`, `remove_phrase`, `move_phrase` |
+| Edit the cast | `add_dancer`, `remove_dancer`, `mark_absent`, `mark_present`, `swap_parts` |
+| Dance it short-handed | `set_close_ranks`, and `changes` for what's different |
+| See a count | `formation_at` for the groups, `places_at` for everyone's neighbors |
+| See what breaks | `first_break`, or `breaks` for the later ones too |
+| Get cues, as data or text | `cue_sheet`, `cue_sheets`, `phrase_cue_sheet` |
+| Read it back, as for saving | `dancers`, `absent`, `phrases`, `length`, `ranks_closed` |
+
+A step that can't be made is a break. Each edit returns the first break, if there is one. An edit that
+breaks a step is kept, so that you can mend the piece a step at a time. From that step's count on
+there are no formations, and cue sheets stop.
+
+### Moves
 A line is listed leader first, and each dancer's left hand holds the right hand of the next.
 
 | Move | What happens |
@@ -64,38 +92,12 @@ A line is listed leader first, and each dancer's left hand holds the right hand 
 | `Solo(dancer)` | The dancer steps out, and the others close the gap. |
 
 Steps on the same count are made in the order that they're listed, so a split and two joins put a
-soloist back in the middle of a line. Counts start at 1, and indexes at 0.
+soloist back in the middle of a line.
 
-## Closing ranks
-A step that needs an absent dancer breaks, unless you call `set_close_ranks(true)`. Then the piece is
-checked as if everyone were present, and its formations are the full cast's, less those who are
-absent. The phrases stay as written, and cue sheets give the steps as they're danced:
+### Cue sheets
+A dancer's cue sheet lists the counts on which their place changes, with the moves and whom they then
+hold. If the piece has a break, the sheet ends with a STOP line that gives the first one.
 
-| Move | Who takes over, going by the full cast's stage just before it |
-|-|-|
-| `Enter` | Those who are present come on. |
-| `Exit` | The group's first present dancer, if it names an absent one. |
-| `Split` | The first present dancer from the named one back, and on round a circle. |
-| `Join` | The front line's last present dancer, and the back line's first. |
-| `Circle` | The line's first present dancer. |
-| `Solo` | Nobody. |
-
-A step is left out if it would change no present dancer's place. `changes` lists each step that's
-danced otherwise than written, as far as the piece works. A `Change` has the written `step` and the
-move that's `danced`, if any, and prints like these:
-
-```text
-count 2 (Opening, 2): Rami splits off and leads; now Salma splits off and leads
-count 6 (Opening, 6): Omar steps out for a solo; now left out
-```
-
-A step that you've rewritten by hand around an absence may not work for the full cast. If so, it
-breaks while ranks are closed.
-
-With ranks closed, `remove_dancer` writes an absent dancer's changes into the phrases for good, as
-if they alone were absent.
-
-## A cue sheet for one phrase
 `phrase_cue_sheet(dancer, index)` gives the part of a dancer's sheet that falls in one phrase, with
 the same counts and words. It's a `PhraseCueSheet`, which prints like this:
 
@@ -118,7 +120,49 @@ dancer sits the phrase out, `sits_out` is true and it says "offstage throughout"
 A refusal is a `BookPhraseCueSheetFailure`. It holds a `CastError` for an unknown dancer, or else a
 `PieceError` for an index that isn't there.
 
-## Names in any script
+### Absences and closing ranks
+`mark_absent` keeps a dancer offstage, and `mark_present` undoes that. Entrances go ahead without
+them, but any other step that names them breaks. To mend that, you can give their part to an understudy
+with `swap_parts`, rewrite the step, or close ranks.
+
+After `set_close_ranks(true)`, the piece is checked as if everyone were present, and its formations
+are the full cast's, less those who are absent. The phrases stay as written, and cue sheets give the
+steps as they're danced:
+
+| Move | Who takes over, going by the full cast's stage just before it |
+|-|-|
+| `Enter` | Those who are present come on. |
+| `Exit` | The group's first present dancer, if it names an absent one. |
+| `Split` | The first present dancer from the named one back, and on round a circle. |
+| `Join` | The front line's last present dancer, and the back line's first. |
+| `Circle` | The line's first present dancer. |
+| `Solo` | Nobody. |
+
+A step is left out if it would change no present dancer's place. `changes` lists each step that's
+danced otherwise than written, as far as the piece works. A `Change` has the written `step` and the
+move that's `danced`, if any, and prints like these:
+
+```text
+count 2 (Opening, 2): Rami splits off and leads; now Salma splits off and leads
+count 6 (Opening, 6): Omar steps out for a solo; now left out
+```
+
+A step that you've rewritten by hand around an absence may not work for the full cast. If so, it
+breaks while ranks are closed.
+
+### Removing a dancer
+`remove_dancer` takes a dancer out of the cast. If they're present, every step stays as written, so
+those that name them break until `add_dancer` brings them back or you mend the steps.
+
+If they're absent, it rewrites the phrases for good, so call `swap_parts` first if an understudy is to
+have their part. With close ranks off, their name is taken out of the entrances. With ranks closed,
+their steps are also passed on or deleted, as if they alone were absent.
+
+An absent dancer's removal is refused with `CastError::Broken` while the piece has a break, even one
+that has nothing to do with them, and with ranks closed or not. Close ranks, give the part to an
+understudy or mend the steps, and then remove them.
+
+### Names in any script
 In all printed text, a dancer's or phrase's name that isn't all ASCII goes between Unicode's
 invisible marks U+2068 and U+2069, so an Arabic name stands where a Latin one would. A name that
 itself has a line break or such marks may still show oddly.
@@ -130,25 +174,7 @@ A dancer's name is refused as blank if it has only white space, zero-width chara
 U+200D, U+2060 and U+FEFF) and direction marks (U+061C, U+200E, U+200F, U+202A to U+202E, and U+2066
 to U+2069). Other names are compared exactly as they're spelled, marks and all.
 
-## Calls on a Book
-| To | Call |
-|-|-|
-| Edit the piece | `add_phrase`, `insert_phrase`, `replace_phrase`, `remove_phrase`, `move_phrase` |
-| Edit the cast | `add_dancer`, `remove_dancer`, `mark_absent`, `mark_present`, `swap_parts` |
-| Dance it short-handed | `set_close_ranks`, and `changes` for what's different |
-| See a count | `formation_at` for the groups, `places_at` for everyone's neighbors |
-| See what breaks | `first_break`, or `breaks` for the later ones too |
-| Get cues, as data or text | `cue_sheet`, `cue_sheets`, `phrase_cue_sheet` |
-| Read it back, as for saving | `dancers`, `absent`, `phrases`, `length`, `ranks_closed` |
-
-An edit that breaks a step is kept, so that you can mend the piece a step at a time. From that
-step's count on there are no formations, and cue sheets stop.
-
-`mark_present` undoes `mark_absent`. But `remove_dancer` takes an absent dancer out of the entrances
-for good, so if an understudy is to have their part, call `swap_parts` first. With ranks closed or
-not, an absent dancer's removal is refused with `CastError::Broken` while the piece has a break. Close
-ranks, give the part to an understudy or mend the steps, and then remove them.
-
+### Speed and memory
 Each edit or look at a count runs through the piece afresh. With 200 dancers and 2,000 steps that
 takes about 4 ms, and all 200 cue sheets take about a second and 300 MB. Loading its 500 phrases one
 by one also takes about a second, and twice as many take four times as long. With ranks closed, a
@@ -194,9 +220,6 @@ it, and the tests use a second model that knows only hands.
 - An absent dancer is never on stage, and the others in an entrance come on in the order written.
 - With close ranks off, those present keep their groups and their order, however many are absent.
   That holds on each count that has a formation both with and without the absent dancers.
-- An absent dancer's removal is either refused and changes nothing, or leaves the same groups on
-  every count and a piece with no break. With close ranks off, the phrases lose only that name from
-  their entrances.
 
 **With ranks closed**
 - No absence breaks a piece. `first_break` and `breaks` give just what they would with everyone there
@@ -209,9 +232,14 @@ it, and the tests use a second model that knows only hands.
   but a STOP gives its step as written.
 - `changes` lists exactly the steps before the first break's count that are altered or left out, in
   dance order. It's empty with close ranks off.
-- Removing an absent dancer rewrites the steps as they'd be danced with that dancer alone absent, on
-  the same counts and in their listed order. Afterward no step breaks, and every count's groups and
-  everyone else's cue sheet are as they were.
+
+**Removing a dancer**
+- Removing a dancer who is present changes no phrase.
+- An absent dancer's removal is either refused and changes nothing, or leaves the same groups on
+  every count and a piece with no break.
+- With close ranks off, the phrases lose only that name from their entrances.
+- With ranks closed, the steps are rewritten as they'd be danced with that dancer alone absent, on
+  the same counts and in their listed order. Everyone else's cue sheet stays as it was.
 
 **Cue sheets**
 - A dancer who follows their sheet is where `places_at` says, on every count that has a formation.
@@ -242,13 +270,16 @@ such as its sort, as given. They don't cover passing values to and from Rust, wh
 2^56 is refused with `InvalidArgument` before any of these rules applies.
 
 ## What's only tested
-- **Which reason a break gives, if several are true.** That every call gives the same one is tested
-  by examples and on random pieces.
-- **That every step which would change no present dancer's place is left out,** by examples and on
-  random pieces.
-- **Which error a refused name or phrase edit gives,** the numbers in `OutsidePiece`, all printed
-  text, and the Rust caller, by examples.
-- **That every printed name which isn't all ASCII has its marks,** by examples and on random pieces.
-  No test lays the text out, which is up to whatever shows it.
-- **A large piece.** One of 200 dancers and 2,000 steps is run through the crate, with close ranks
-  off and on. Its time and memory are only measured by hand.
+- If a step breaks for several reasons, the proofs don't say which is given. Examples and random pieces
+  test that every call gives the same one.
+- Examples and random pieces test that closing ranks leaves out every step which would change no
+  present dancer's place.
+- Examples test which error a refused name or phrase edit gives, the numbers in `OutsidePiece`, all
+  printed text, the small caller, and the program at the top of this page.
+- Examples and random pieces test that every printed name which isn't all ASCII has its marks. No test
+  lays the text out, which is up to whatever shows it.
+- A piece of 200 dancers and 2,000 steps is run through the crate, with close ranks off and on. Its
+  time and memory are only measured by hand.
+
+To check the proofs, run `stet prove --thorough`. To run all the tests, including those in Rust, run
+`stet test --thorough --scripts`.
