@@ -30,7 +30,6 @@ pub proof fn closed_ranks_follow_the_full_cast(full: Book, short: Book, count: I
     working = short.working_part().steps
     prove steps == full.piece.schedule() and short.checked_cast() == full.checked_cast()
     if short.first_break() is some(first) {
-      rehearsal.up_to_is_prefix(steps, first.step.timing.count - 1)
       rehearsal.up_to_twice(steps, first.step.timing.count - 1, count)
     }
 

@@ -84,7 +84,6 @@ proof fn move_passes_on_twice(
         if once is some(:split(leader)) {
           cut = if behind.size > 0 { ahead.size } else { 0 }
           chain_closes_up(few, many, gone, dancer)
-          prove closed_up(chain, gone).dancers == ahead + behind
           prove (ahead + behind)[cut] == leader
           one_chain_each(few)
           prove (ahead + behind).count_of(leader) == 1
